@@ -1,0 +1,28 @@
+# Notes
+
+## Open questions about the spec
+- **Is a write a whole history, or one more owner?** It's a whole history here. Of two writes that
+  overlap, one supersedes the other, and they aren't merged.
+- **How strict is "never influences"?** Strict. A writer numbers its revision from one that it
+  believes, exactly as a reader would. So when a read can't tell, a write can't go ahead either. The
+  usual shortcut, dropping the highest few numbers, always goes ahead, but lets a liar's number count.
+- **Can a researcher crash, or a message be lost for good?** The spec names only delays, so in the
+  simulation neither happens. Answers would stay right if they did, but a write that's stranded at a
+  few archives could leave an artwork at "cannot tell" until it's sent again.
+- **May a later read give an older answer than an earlier one?** Only while the newer write hasn't
+  completed. The spec promises no more, so readers don't write back what they read.
+
+## Rules that must always hold
+With no more liars than the stated number:
+1. A read never gives me a history that nobody wrote for that artwork.
+2. A read never gives me anything older than a write that had completed before I asked.
+3. My revision's number is one more than that of a revision that was really written, and higher than
+   that of any write that had completed before I began. No invented number changes it.
+4. Liars can't keep an answer from me by lying or by silence, unless a write is still on its way.
+
+With any number of liars:
+
+5. I'm only given an answer after a quorum has replied, and more archives repeat it than could be
+   lying. Otherwise I'm told that the client cannot tell.
+6. I'm only told that my write is complete after a quorum has confirmed it.
+7. The supporters and dissenters that I'm shown are what the archives really told my client.
