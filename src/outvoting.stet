@@ -1,0 +1,191 @@
+// Why the vote is safe: the counting arguments, for any number of archives. Each list here has one
+// place for each archive.
+import ./quorum { Quorums }
+import ./revision { Revision, Stamp }
+import ./vote { Report, count_heard, count_newer, count_supporting, is_believable }
+
+pub spec fn marked(marks: [Bool]) -> Int { marks.count(mark => mark) }
+
+// The lists cover the same archives, and no more of those lie than was stated.
+pub spec fn is_tolerated(quorums: Quorums, lies: [Bool], reports: [Report]) -> Bool {
+  lies.size == quorums.archives
+    and reports.size == quorums.archives
+    and marked(lies) <= quorums.max_liars
+}
+
+// A revision that's believed was reported by an honest archive.
+pub proof fn has_honest_supporter(
+  quorums: Quorums,
+  lies: [Bool],
+  reports: [Report],
+  believed: Revision,
+) {
+  require is_tolerated(quorums, lies, reports), is_believable(quorums, reports, believed)
+  claim any at in 0..reports.size { not lies[at] and reports[at] == believed }
+
+  only_liars_support(lies, reports, believed)
+}
+
+// If a quorum confirmed a write, and its honest members report nothing older, then nothing older is
+// believed.
+pub proof fn is_not_outdated(
+  quorums: Quorums,
+  lies: [Bool],
+  reports: [Report],
+  believed: Revision,
+  written: Stamp,
+  confirmed: [Bool],
+) {
+  require is_tolerated(quorums, lies, reports), is_believable(quorums, reports, believed)
+  require confirmed.size == reports.size, marked(confirmed) >= quorums.needed()
+  require every at in 0..reports.size {
+    if confirmed[at] and not lies[at] and reports[at] is some(reported) {
+      not reported.stamp.is_before(written)
+    }
+  }
+
+  claim not believed.stamp.is_before(written)
+
+  if believed.stamp.is_before(written) { overlap_is_newer(lies, reports, confirmed, believed) }
+}
+
+// Liars can't withhold an answer. If a quorum confirmed a write, its honest members report just
+// that, and other honest archives report it or something older, then any quorum of replies settles
+// on it.
+pub proof fn quiet_vote_settles(
+  quorums: Quorums,
+  lies: [Bool],
+  reports: [Report],
+  written: Revision,
+  confirmed: [Bool],
+) {
+  require is_tolerated(quorums, lies, reports), count_heard(reports) >= quorums.needed()
+  require confirmed.size == reports.size, marked(confirmed) >= quorums.needed()
+  require every at in 0..reports.size {
+    if not lies[at] and reports[at] is some(reported) {
+      reported == written or (not confirmed[at] and reported.stamp.is_before(written.stamp))
+    }
+  }
+
+  claim vote.decide(quorums, reports) == written
+
+  overlap_supports(lies, reports, confirmed, written)
+  only_liars_are_newer(lies, reports, written)
+  prove is_believable(quorums, reports, written)
+  if vote.decide(quorums, reports) is some(believed) {
+    has_honest_supporter(quorums, lies, reports, believed)
+    is_not_outdated(quorums, lies, reports, believed, written.stamp, confirmed)
+  }
+}
+
+// No liar repeats what an honest archive reports.
+pub spec fn liars_invent(lies: [Bool], reports: [Report]) -> Bool {
+  every liar in 0..min(lies.size, reports.size) {
+    every honest in 0..min(lies.size, reports.size) {
+      if lies[liar] and not lies[honest] {
+        reports[liar] is none or reports[liar] != reports[honest]
+      }
+    }
+  }
+}
+
+// Swap the liars' inventions for any others. If both votes settle, they settle on the same number.
+pub proof fn inventions_change_nothing(
+  quorums: Quorums,
+  lies: [Bool],
+  reports: [Report],
+  swapped: [Report],
+) {
+  require is_tolerated(quorums, lies, reports), is_tolerated(quorums, lies, swapped)
+  require every at in 0..lies.size { lies[at] or reports[at] == swapped[at] }
+  require liars_invent(lies, reports), liars_invent(lies, swapped)
+  claim if vote.decide(quorums, reports) is some(one)
+      and vote.decide(quorums, swapped) is some(other) {
+    one.stamp == other.stamp
+  }
+
+  if vote.decide(quorums, reports) is some(one) and vote.decide(quorums, swapped) is some(other) {
+    has_honest_supporter(quorums, lies, reports, one)
+    has_honest_supporter(quorums, lies, swapped, other)
+    if one.stamp.is_before(other.stamp) { supporters_are_newer(swapped, other, reports, one) }
+    if other.stamp.is_before(one.stamp) { supporters_are_newer(reports, one, swapped, other) }
+  }
+}
+
+proof fn supporters_are_newer(
+  reports: [Report],
+  newer: Revision,
+  swapped: [Report],
+  older: Revision,
+) {
+  require reports.size == swapped.size, older.stamp.is_before(newer.stamp)
+  require every at in 0..reports.size {
+    if reports[at] == newer { swapped[at] == newer }
+  }
+
+  claim count_newer(swapped, older) >= count_supporting(reports, newer)
+
+  last = reports.size - 1
+  if last >= 0 {
+    supporters_are_newer(reports[..last], newer, swapped[..last], older)
+  }
+}
+
+proof fn only_liars_support(lies: [Bool], reports: [Report], revision: Revision) {
+  require lies.size == reports.size
+  claim if every at in 0..reports.size { lies[at] or reports[at] != revision } {
+    count_supporting(reports, revision) <= marked(lies)
+  }
+
+  last = reports.size - 1
+  if last >= 0 { only_liars_support(lies[..last], reports[..last], revision) }
+}
+
+proof fn only_liars_are_newer(lies: [Bool], reports: [Report], revision: Revision) {
+  require lies.size == reports.size
+  require every at in 0..reports.size {
+    if not lies[at] and reports[at] is some(other) { not revision.stamp.is_before(other.stamp) }
+  }
+
+  claim count_newer(reports, revision) <= marked(lies)
+
+  last = reports.size - 1
+  if last >= 0 {
+    only_liars_are_newer(lies[..last], reports[..last], revision)
+  }
+}
+
+// At least this many honest archives have both replied and confirmed.
+spec fn honest_overlap(lies: [Bool], reports: [Report], confirmed: [Bool]) -> Int {
+  reports.count(report => report is not none) + marked(confirmed) - reports.size - marked(lies)
+}
+
+proof fn overlap_is_newer(lies: [Bool], reports: [Report], confirmed: [Bool], revision: Revision) {
+  require lies.size == reports.size, confirmed.size == reports.size
+  require every at in 0..reports.size {
+    if confirmed[at] and not lies[at] and reports[at] is some(other) {
+      revision.stamp.is_before(other.stamp)
+    }
+  }
+
+  claim count_newer(reports, revision) >= honest_overlap(lies, reports, confirmed)
+
+  last = reports.size - 1
+  if last >= 0 {
+    overlap_is_newer(lies[..last], reports[..last], confirmed[..last], revision)
+  }
+}
+
+proof fn overlap_supports(lies: [Bool], reports: [Report], confirmed: [Bool], revision: Revision) {
+  require lies.size == reports.size, confirmed.size == reports.size
+  require every at in 0..reports.size {
+    if confirmed[at] and not lies[at] and reports[at] is some(other) { other == revision }
+  }
+
+  claim count_supporting(reports, revision) >= honest_overlap(lies, reports, confirmed)
+
+  last = reports.size - 1
+  if last >= 0 {
+    overlap_supports(lies[..last], reports[..last], confirmed[..last], revision)
+  }
+}
