@@ -1,0 +1,144 @@
+// The rules that a researcher's client follows. A read asks every archive, and waits for a revision
+// that it can believe. A write begins the same way, and then stores the next revision at a quorum.
+import ./messages { Reply, Request }
+import ./quorum { Quorums }
+import ./revision { History, Revision, Stamp }
+import ./vote { Report }
+
+pub type Goal = read | write(History)
+pub data Task { artwork: Text, goal: Goal }
+
+// How often a client sends a request before it gives up.
+pub type Rounds = u32 where it >= 1
+
+// A new revision, and the believed one that it was numbered from.
+pub data Draft { basis: Revision, revision: Revision }
+
+pub type Phase =
+  | asking
+  | storing(Draft)
+  | answered(Revision)
+  | written(Draft)
+  | cannot_tell               // If it's a write, nothing was stored.
+  | unconfirmed(Draft)        // Too few archives confirmed it in time, but it may yet be read.
+  | out_of_numbers(Revision)  // The believed revision has the highest number that there is.
+
+// What the client does next. To send is to send `request` to every archive, and restart the timer.
+pub type Action = wait | send | finish
+
+// One read or write. Its id must differ from that of every other write.
+pub type Operation {
+  pub readonly id: Size,
+  pub readonly task: Task,
+  pub readonly quorums: Quorums,
+  pub readonly phase: Phase,
+  pub readonly reports: List<Report>,
+  pub readonly confirmed: List<Bool>,
+  max_rounds: Rounds,
+  round: Rounds,
+}
+  claim @reports.size == @quorums.archives and @confirmed.size == @quorums.archives
+
+  // Nothing is believed unless the reports vouch for it.
+  claim if @phase.believed() is some(believed) { vote.is_believable(@quorums, @reports, believed) }
+
+  // The client doesn't hold back an answer that the reports settle.
+  claim if @phase is :asking | :cannot_tell { vote.decide(@quorums, @reports) is none }
+
+  // A draft has the researcher's history, and the number after the believed one.
+  claim if @phase.draft() is some(draft) {
+    @task.goal == :write(draft.revision.history)
+      and draft.revision.stamp.number == draft.basis.stamp.number + 1
+      and draft.revision.stamp.write == @id
+  }
+
+  // A write is complete only once a quorum has confirmed it.
+  claim if @phase is :written(_) { @confirmed.count(has => has) >= @quorums.needed() }
+
+// The revision that the vote settled on.
+pub fn Phase.believed(self) -> Revision? {
+  match self {
+    :answered(believed) | :out_of_numbers(believed) => believed
+    :storing(draft) | :written(draft) | :unconfirmed(draft) => draft.basis
+    :asking | :cannot_tell => none
+  }
+}
+
+// What has been sent to be stored.
+pub fn Phase.draft(self) -> Draft? {
+  match self {
+    :storing(draft) | :written(draft) | :unconfirmed(draft) => draft
+    :asking | :answered(_) | :cannot_tell | :out_of_numbers(_) => none
+  }
+}
+
+pub fn Operation.new(id: Size, take task: Task, quorums: Quorums, max_rounds: Rounds) -> Operation {
+  Operation {
+    id,
+    task,
+    quorums,
+    phase: :asking,
+    reports: List.filled_by(quorums.archives, _ => none),
+    confirmed: List.filled(quorums.archives, false),
+    max_rounds,
+    round: 1,
+  }
+}
+
+// What the client wants of the archives, or none if it has finished.
+pub fn Operation.request(self) -> Request? {
+  match @phase {
+    :asking => :ask(@task.artwork)
+    :storing(draft) => :store(@task.artwork, draft.revision)
+    :answered(_) | :written(_) | :cannot_tell | :unconfirmed(_) | :out_of_numbers(_) => none
+  }
+}
+
+// A reply to an earlier round counts too, since it was made after this operation began.
+pub fn Operation.receive(edit self, archive: Size, take reply: Reply) -> Action {
+  require archive < @quorums.archives
+
+  match take reply {
+    :report(reported) => {
+      if @phase is not :asking { return :wait }
+      @reports[archive] = reported
+      believed = vote.decide(@quorums, @reports) else return :wait
+      @phase = after_vote(@id, @task.goal, believed)
+      @round = 1
+      if @phase is :storing(_) { :send } else { :finish }
+    }
+    :stored => {
+      :storing(draft) = @phase else return :wait
+      @confirmed[archive] = true
+      if @confirmed.count(has => has) < @quorums.needed() { return :wait }
+      @phase = :written(draft)
+      :finish
+    }
+  }
+}
+
+// The replies haven't sufficed, so the client tries again or gives up.
+pub fn Operation.time_out(edit self) -> Action {
+  given_up: Phase = match @phase {
+    :asking => :cannot_tell
+    :storing(draft) => :unconfirmed(draft)
+    :answered(_) | :written(_) | :cannot_tell | :unconfirmed(_) | :out_of_numbers(_) => return :wait
+  }
+
+  if @round < @max_rounds {
+    @round += 1
+    return :send
+  }
+
+  @phase = given_up
+  :finish
+}
+
+fn after_vote(id: Size, goal: Goal, believed: Revision) -> Phase {
+  :write(history) = goal else return :answered(believed)
+  number = believed.stamp.number.checked_add(1) else return :out_of_numbers(believed)
+  :storing(Draft {
+    basis: believed,
+    revision: Revision { stamp: Stamp { number, write: id }, history },
+  })
+}
