@@ -3,6 +3,7 @@
 import ./archive { Archive }
 import ./client { Action, Operation, Rounds, Task }
 import ./messages { Reply, Request }
+import ./outvoting { marked }
 import ./quorum { Quorums }
 import ./revision { Revision, Stamp }
 
@@ -29,6 +30,109 @@ pub type Cluster {
   last_completed: Map<Text, Completed>,  // The newest completed write of each artwork.
   preceding: List<Completed?>,           // What that was when each operation began.
 }
+  claim @lies.size == @quorums.archives and @archives.size == @quorums.archives
+  claim @preceding.size == @operations.size
+  claim every id, operation in @operations { operation.id == id and operation.quorums == @quorums }
+
+  // Only what a client has drafted is sent to be stored, or kept by an honest archive.
+  claim every _, request in @requests {
+    request.operation < @operations.size
+      and request.archive < @lies.size
+      and is_request_of(@operations[request.operation], request.body)
+  }
+  claim every archive in @archives {
+    every artwork: Text { was_written(@operations, artwork, archive.current(artwork)) }
+  }
+
+  // What an honest archive has said is true, both on the way and once it has arrived.
+  claim every _, reply in @replies {
+    reply.operation < @operations.size and reply.archive < @lies.size
+  }
+  claim every _, reply in @replies {
+    if not @lies[reply.archive] {
+      match reply.body {
+        :report(reported) => was_written(
+          @operations,
+          @operations[reply.operation].task.artwork,
+          reported,
+        ) and is_current(@preceding[reply.operation], reply.archive, reported)
+        :stored => has_stored(@archives[reply.archive], @operations[reply.operation])
+      }
+    }
+  }
+  claim every id, operation in @operations {
+    every at, report in operation.reports {
+      if not @lies[at] and report is some(reported) {
+        was_written(@operations, operation.task.artwork, reported)
+          and is_current(@preceding[id], at, reported)
+      }
+    }
+  }
+  claim every operation in @operations {
+    every at, has_confirmed in operation.confirmed {
+      if not @lies[at] and has_confirmed { has_stored(@archives[at], operation) }
+    }
+  }
+
+  // A completed write stays with the honest archives that confirmed it, until it's superseded.
+  claim every artwork, completed in @last_completed {
+    is_held(@quorums, @lies, @archives, artwork, completed)
+  }
+  claim every id, operation in @operations {
+    if @preceding[id] is some(completed) {
+      is_held(@quorums, @lies, @archives, operation.task.artwork, completed)
+    }
+  }
+
+  // No completed write is left out of the judging.
+  claim every operation in @operations {
+    if operation.phase is :written(draft) {
+      covers(@last_completed.get(operation.task.artwork), draft.revision.stamp)
+    }
+  }
+  claim every method { (old @preceding).is_prefix_of(@preceding) }
+
+spec fn is_request_of(operation: Operation, request: Request) -> Bool {
+  match request {
+    :ask(artwork) => artwork == operation.task.artwork
+    :store(artwork, sent) => artwork == operation.task.artwork
+      and operation.phase.draft() is some(draft)
+      and sent == draft.revision
+  }
+}
+
+// If this archive confirmed the write, then what it reports is no older.
+spec fn is_current(write: Completed?, archive: Int, reported: Revision) -> Bool {
+  if write is some(completed) and completed.confirmed.get(archive) == true {
+    not reported.stamp.is_before(completed.stamp)
+  }
+}
+
+spec fn has_stored(archive: Archive, operation: Operation) -> Bool {
+  operation.phase.draft() is some(draft)
+    and not archive.current(operation.task.artwork).stamp.is_before(draft.revision.stamp)
+}
+
+spec fn is_held(
+  quorums: Quorums,
+  lies: [Bool],
+  archives: [Archive],
+  artwork: Str,
+  write: Completed,
+) -> Bool {
+  write.confirmed.size == archives.size
+    and lies.size == archives.size
+    and marked(write.confirmed) >= quorums.needed()
+    and every at, archive in archives {
+      if write.confirmed[at] and not lies[at] {
+        not archive.current(artwork).stamp.is_before(write.stamp)
+      }
+    }
+}
+
+spec fn covers(newest: Completed?, stamp: Stamp) -> Bool {
+  newest is some(completed) and not completed.stamp.is_before(stamp)
+}
 
 // `lies` may mark more liars than `quorums` allows for.
 pub fn Cluster.new(quorums: Quorums, take lies: List<Bool>, max_rounds: Rounds) -> Cluster {
@@ -50,6 +154,16 @@ pub fn Cluster.new(quorums: Quorums, take lies: List<Bool>, max_rounds: Rounds) 
 
 // Begins a read or a write, and returns its id.
 pub fn Cluster.begin(edit self, take task: Task) -> Size {
+  claim result == old @operations.size and @operations.size == result + 1
+  claim @operations[result].task == old task
+
+  // It will be judged against every write of this artwork that has completed by now.
+  claim every earlier in old @operations {
+    if earlier.task.artwork == (old task).artwork and earlier.phase is :written(draft) {
+      covers(@preceding[result], draft.revision.stamp)
+    }
+  }
+
   id = @operations.size
   @preceding.push(@last_completed.get(task.artwork))
   @operations.push(Operation(id, task, @quorums, @max_rounds))
@@ -119,7 +233,17 @@ pub type Deception = never_written | outdated
 pub fn Cluster.deception(self, operation: Size) -> Deception? {
   require operation < @operations.size
 
+  // Within the stated number of liars, whatever is believed was really written, and is no older
+  // than any write that had completed when the operation began.
+  claim if marked(@lies) <= @quorums.max_liars { result is none }
+  claim if result is none and @operations[operation].phase.believed() is some(believed) {
+    was_written(@operations, @operations[operation].task.artwork, believed) and every stamp: Stamp {
+      if covers(@preceding[operation], stamp) { not believed.stamp.is_before(stamp) }
+    }
+  }
+
   believed = try @operations[operation].phase.believed()
+  proof is_not_deceived(self, operation, believed)
   if not was_written(@operations, @operations[operation].task.artwork, believed) {
     return :never_written
   }
@@ -138,4 +262,24 @@ pub fn was_written(operations: [Operation], artwork: Str, revision: Revision) ->
   writer.task.artwork == artwork
     and writer.phase.draft() is some(draft)
     and draft.revision == revision
+}
+
+proof fn is_not_deceived(cluster: Cluster, id: Size, believed: Revision) {
+  require id < cluster.operations.size, cluster.operations[id].phase.believed() == believed
+  claim if marked(cluster.lies) <= cluster.quorums.max_liars {
+    was_written(cluster.operations, cluster.operations[id].task.artwork, believed)
+      and if cluster.preceding[id] is some(completed) {
+        not believed.stamp.is_before(completed.stamp)
+      }
+  }
+
+  reports = cluster.operations[id].reports
+  if marked(cluster.lies) <= cluster.quorums.max_liars {
+    outvoting.has_honest_supporter(cluster.quorums, cluster.lies, reports, believed)
+    if cluster.preceding[id] is some(completed) {
+      outvoting.is_not_outdated(
+        cluster.quorums, cluster.lies, reports, believed, completed.stamp, completed.confirmed,
+      )
+    }
+  }
 }
