@@ -6,6 +6,9 @@ import ./messages { Reply, Request }
 import ./outvoting { marked }
 import ./quorum { Quorums }
 import ./revision { Revision, Stamp }
+import ./vote
+
+part guarantees
 
 // Names a message that's on its way.
 pub type Ticket = Int
@@ -14,7 +17,7 @@ pub type Ticket = Int
 pub data Envelope<T> { operation: Size, archive: Size, body: T }
 
 // A completed write, and the archives that confirmed it.
-pub data Completed { stamp: Stamp, confirmed: List<Bool> }
+pub data Completed { revision: Revision, confirmed: List<Bool> }
 
 pub type Cluster {
   pub readonly quorums: Quorums,
@@ -77,10 +80,12 @@ pub type Cluster {
   // A completed write stays with the honest archives that confirmed it, until it's superseded.
   claim every artwork, completed in @last_completed {
     is_held(@quorums, @lies, @archives, artwork, completed)
+      and was_written(@operations, artwork, completed.revision)
   }
   claim every id, operation in @operations {
     if @preceding[id] is some(completed) {
       is_held(@quorums, @lies, @archives, operation.task.artwork, completed)
+        and was_written(@operations, operation.task.artwork, completed.revision)
     }
   }
 
@@ -104,7 +109,7 @@ spec fn is_request_of(operation: Operation, request: Request) -> Bool {
 // If this archive confirmed the write, then what it reports is no older.
 spec fn is_current(write: Completed?, archive: Int, reported: Revision) -> Bool {
   if write is some(completed) and completed.confirmed.get(archive) == true {
-    not reported.stamp.is_before(completed.stamp)
+    not reported.stamp.is_before(completed.revision.stamp)
   }
 }
 
@@ -125,13 +130,13 @@ spec fn is_held(
     and marked(write.confirmed) >= quorums.needed()
     and every at, archive in archives {
       if write.confirmed[at] and not lies[at] {
-        not archive.current(artwork).stamp.is_before(write.stamp)
+        not archive.current(artwork).stamp.is_before(write.revision.stamp)
       }
     }
 }
 
 spec fn covers(newest: Completed?, stamp: Stamp) -> Bool {
-  newest is some(completed) and not completed.stamp.is_before(stamp)
+  newest is some(completed) and not completed.revision.stamp.is_before(stamp)
 }
 
 // `lies` may mark more liars than `quorums` allows for.
@@ -208,7 +213,7 @@ pub fn Cluster.deliver(edit self, ticket: Ticket) -> Action {
   edit operation = @operations[reply.operation]
   action = operation.receive(reply.archive, reply.body)
   if action == :finish and operation.phase is :written(draft) {
-    completed = Completed { stamp: draft.revision.stamp, confirmed: operation.confirmed }
+    completed = Completed { revision: draft.revision, confirmed: operation.confirmed }
     keep_newest(edit @last_completed, operation.task.artwork, completed)
   }
 
@@ -222,7 +227,11 @@ pub fn Cluster.time_out(edit self, operation: Size) -> Action {
 }
 
 fn keep_newest(edit newest: Map<Text, Completed>, artwork: Str, take completed: Completed) {
-  if newest.get(artwork) is some(known) and not known.stamp.is_before(completed.stamp) { return }
+  if newest.get(artwork) is some(known)
+      and not known.revision.stamp.is_before(completed.revision.stamp) {
+    return
+  }
+
   newest[artwork] = completed
 }
 
@@ -248,7 +257,8 @@ pub fn Cluster.deception(self, operation: Size) -> Deception? {
     return :never_written
   }
 
-  if @preceding[operation] is some(completed) and believed.stamp.is_before(completed.stamp) {
+  if @preceding[operation] is some(completed)
+      and believed.stamp.is_before(completed.revision.stamp) {
     return :outdated
   }
 
@@ -262,24 +272,4 @@ pub fn was_written(operations: [Operation], artwork: Str, revision: Revision) ->
   writer.task.artwork == artwork
     and writer.phase.draft() is some(draft)
     and draft.revision == revision
-}
-
-proof fn is_not_deceived(cluster: Cluster, id: Size, believed: Revision) {
-  require id < cluster.operations.size, cluster.operations[id].phase.believed() == believed
-  claim if marked(cluster.lies) <= cluster.quorums.max_liars {
-    was_written(cluster.operations, cluster.operations[id].task.artwork, believed)
-      and if cluster.preceding[id] is some(completed) {
-        not believed.stamp.is_before(completed.stamp)
-      }
-  }
-
-  reports = cluster.operations[id].reports
-  if marked(cluster.lies) <= cluster.quorums.max_liars {
-    outvoting.has_honest_supporter(cluster.quorums, cluster.lies, reports, believed)
-    if cluster.preceding[id] is some(completed) {
-      outvoting.is_not_outdated(
-        cluster.quorums, cluster.lies, reports, believed, completed.stamp, completed.confirmed,
-      )
-    }
-  }
 }
