@@ -1,0 +1,34 @@
+import random
+import ./revision { History, Stamp }
+
+fn revised(number: Number, take history: History) -> Revision {
+  Revision { stamp: Stamp { number, write: 0 }, history }
+}
+
+// What a liar says after two writes.
+fn says(take conduct: Conduct, seed: Int = 1) -> Reply? {
+  var liar = Liar(conduct), rng = random.new(seed)
+  _ = liar.handle(:store("Harbour", revised(1, ["Aelst"])), edit rng)
+  _ = liar.handle(:store("Harbour", revised(2, ["Moreau"])), edit rng)
+  liar.handle(:ask("Harbour"), edit rng)
+}
+
+test "each kind of lie" {
+  expect says(Conduct { forged_owner: "Ripley" }) == :report(revised(2, ["Moreau", "Ripley"]))
+  expect says(Conduct { inflated_number: 900 }) == :report(revised(900, ["Moreau"]))
+  expect says(Conduct { is_stale: true }) == :report(revised(1, ["Aelst"]))
+  expect says(Conduct { is_silent: true }) is none
+}
+
+test "lies combine" {
+  expect says(Conduct { forged_owner: "Ripley", inflated_number: 900, is_stale: true })
+    == :report(revised(900, ["Aelst", "Ripley"]))
+}
+
+test "an erratic liar sometimes lies, sometimes tells the truth and sometimes says nothing" {
+  conduct = Conduct { inflated_number: 900, is_silent: true, is_erratic: true }
+  replies = List.filled_by(50, seed => says(conduct, seed))
+  expect replies.has(:report(revised(900, ["Moreau"])))
+  expect replies.has(:report(revised(2, ["Moreau"])))
+  expect replies.has(none)
+}
