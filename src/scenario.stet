@@ -1,0 +1,59 @@
+// What to simulate: the archives, their lies, the delays, and who reads and writes when.
+import ./client { Rounds, Task }
+import ./liar { Conduct }
+import ./quorum { Quorums }
+
+pub type Milliseconds = u32
+
+// A timer of 0 would let a client use up its rounds without time passing.
+pub type Timeout = Milliseconds where it >= 1
+
+// Each message takes a time that's drawn from this range.
+pub data Delay { low: Milliseconds, high: Milliseconds } where low <= high
+
+// A delay for the messages to and from all of these archives and researchers. With no parties, it's
+// for every message.
+pub data DelayRule { delay: Delay, parties: List<Text> }
+
+// An archive, which is honest if it has no conduct.
+pub data Partner { name: Text, conduct: Conduct? = none }
+
+// A read or a write, and when it begins.
+pub data Errand { start: Milliseconds, researcher: Text, task: Task }
+
+pub data Scenario {
+  partners: List<Partner>,
+  quorums: Quorums,
+  errands: List<Errand>,
+  delays: List<DelayRule> = [],
+  timeout: Timeout = 200,
+  max_rounds: Rounds = 5,
+} where partners.size == quorums.archives
+
+const default_delay = Delay { low: 5, high: 25 }
+
+// The last rule that fits decides.
+pub fn Scenario.delay_between(self, researcher: Str, archive: Str) -> Delay {
+  rule = @delays.last_where(rule => rule.parties.all(name => name == researcher or name == archive))
+  rule?.delay else default_delay
+}
+
+test "the last delay that fits a link is used" {
+  fixed = List.filled_by(3, ms => Delay { low: u32(ms), high: u32(ms) })
+  var scenario = Scenario {
+    partners: [Partner { name: "Basel" }],
+    quorums: Quorums { archives: 1, max_liars: 0 },
+    errands: [],
+  }
+
+  expect scenario.delay_between("Ann", "Basel") == Delay { low: 5, high: 25 }
+
+  scenario.delays = [
+    DelayRule { delay: fixed[0], parties: [] },
+    DelayRule { delay: fixed[1], parties: ["Basel"] },
+    DelayRule { delay: fixed[2], parties: ["Basel", "Ann"] },
+  ]
+  expect scenario.delay_between("Ann", "Cairo") == fixed[0]
+  expect scenario.delay_between("Ben", "Basel") == fixed[1]
+  expect scenario.delay_between("Ann", "Basel") == fixed[2]
+}

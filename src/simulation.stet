@@ -1,0 +1,157 @@
+// The simulated network: a clock that drives a cluster through a scenario.
+import random { Rng }
+import ./client { Action, Operation }
+import ./cluster { Cluster, Deception, Envelope, Ticket }
+import ./liar { Liar }
+import ./scenario { Errand, Scenario }
+import ./vote
+
+// A time when a client had to send its request again, and what it had to show by then.
+pub data Retry { time: Int, reason: Reason }
+pub type Reason = too_few_replies(Int) | split_vote | too_few_confirmations(Int)
+
+// How a read or a write went. Times are in milliseconds.
+pub data Outcome {
+  errand: Errand,
+  operation: Operation,
+  retries: List<Retry>,
+  end: Int,
+  deception: Deception?,
+}
+
+// Runs until every message has arrived. The outcomes are in the order that they began.
+pub fn run(scenario: Scenario, seed: Int) -> List<Outcome> {
+  var simulation = Simulation(scenario, seed)
+  while simulation.agenda.pop(comes_first) is some(entry) {
+    simulation.now = entry.time
+    simulation.handle(entry.event)
+  }
+
+  simulation.outcomes()
+}
+
+// Between an operation's client and an archive.
+data Link { operation: Size, archive: Size }
+
+type Event =
+  | begin(errand: Size)
+  | request_arrives(Link, Ticket)
+  | reply_arrives(Link, Ticket)
+  | timer(operation: Size)
+
+// Events that are due together happen in the order that they were scheduled, but timers go last, so
+// that a reply which is just in time counts.
+data Entry { time: Int, order: Int, event: Event }
+
+fn comes_first(a: Entry, b: Entry) -> Bool {
+  (a.time, a.event is :timer(_), a.order) < (b.time, b.event is :timer(_), b.order)
+}
+
+// An operation's timer is running if it has a deadline.
+data Progress { errand: Size, deadline: Int? = none, retries: List<Retry> = [], end: Int? = none }
+
+type Simulation {
+  scenario: Scenario,
+  cluster: Cluster,
+  liars: List<Liar?>,
+  rng: Rng,
+  progress: List<Progress> = [],  // For each operation.
+  agenda: Heap<Entry> = Heap(),
+  scheduled: Int = 0,
+  now: Int = 0,
+}
+
+fn Simulation.new(scenario: Scenario, seed: Int) -> Simulation {
+  lies = scenario.partners.map(partner => partner.conduct is not none)
+  var simulation = Simulation {
+    scenario,
+    cluster: Cluster(scenario.quorums, lies, scenario.max_rounds),
+    liars: scenario.partners.map(partner => partner.conduct.map(conduct => Liar(conduct))),
+    rng: random.new(seed),
+  }
+
+  for at, errand in scenario.errands { simulation.schedule(errand.start, :begin(at)) }
+  simulation
+}
+
+fn Simulation.schedule(edit self, time: Int, event: Event) {
+  @scheduled += 1
+  @agenda.push(Entry { time, order: @scheduled, event }, comes_first)
+}
+
+fn Simulation.handle(edit self, event: Event) {
+  match event {
+    :begin(errand) => {
+      @progress.push(Progress { errand })
+      @act(@cluster.begin(@scenario.errands[errand].task), :send)
+    }
+    :request_arrives(link, ticket) => if @answer(link, ticket) is some(reply) {
+      @schedule(@arrival_time(link), :reply_arrives(link, reply))
+    }
+    :reply_arrives(link, ticket) => @act(link.operation, @cluster.deliver(ticket))
+    :timer(operation) => if @progress[operation].deadline == @now { @time_out(operation) }
+  }
+}
+
+// An archive handles a request. Returns the ticket of its reply, if it makes one.
+fn Simulation.answer(edit self, link: Link, ticket: Ticket) -> Ticket? {
+  edit liar = @liars[link.archive] else return @cluster.serve(ticket)
+  body = try liar.handle(@cluster.intercept(ticket).body, edit @rng)
+  @cluster.send_lie(Envelope { operation: link.operation, archive: link.archive, body })
+}
+
+fn Simulation.time_out(edit self, operation: Size) {
+  action = @cluster.time_out(operation)
+  if action == :send {
+    reason = reason_to_retry(@cluster.operations[operation])
+    @progress[operation].retries.push(Retry { time: @now, reason })
+  }
+
+  @act(operation, action)
+}
+
+fn reason_to_retry(operation: Operation) -> Reason {
+  if operation.phase is :storing(_) {
+    return :too_few_confirmations(operation.confirmed.count(has => has))
+  }
+
+  heard = vote.count_heard(operation.reports)
+  if heard < operation.quorums.needed() { :too_few_replies(heard) } else { :split_vote }
+}
+
+fn Simulation.act(edit self, operation: Size, action: Action) {
+  match action {
+    :wait => {}
+    :send => {
+      for archive in 0..@scenario.partners.size {
+        link = Link { operation, archive }
+        ticket = @cluster.send_request(operation, archive)
+        @schedule(@arrival_time(link), :request_arrives(link, ticket))
+      }
+
+      deadline = @now + @scenario.timeout
+      @progress[operation].deadline = deadline
+      @schedule(deadline, :timer(operation))
+    }
+    :finish => {
+      @progress[operation].deadline = none
+      @progress[operation].end = @now
+    }
+  }
+}
+
+fn Simulation.arrival_time(edit self, link: Link) -> Int {
+  errand = @scenario.errands[@progress[link.operation].errand]
+  delay = @scenario.delay_between(errand.researcher, @scenario.partners[link.archive].name)
+  @now + @rng.between(delay.low, delay.high)
+}
+
+fn Simulation.outcomes(self) -> List<Outcome> {
+  List.filled_by(@progress.size, id => Outcome {
+    errand: @scenario.errands[@progress[id].errand],
+    operation: @cluster.operations[id],
+    retries: @progress[id].retries,
+    end: @progress[id].end else panic("every operation ends, at the latest by its timer"),
+    deception: @cluster.deception(id),
+  })
+}
