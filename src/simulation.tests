@@ -59,3 +59,124 @@ test "an overlapping write forces a reader to read again" {
   expect reader.retries == [Retry { time: 420, reason: :split_vote }]
   expect reader.operation.phase is :answered(answer) and answer.history == ["Aelst"]
 }
+
+// The tests below judge random scenarios by their times and histories alone, and don't rely on the
+// cluster's own judging.
+
+// Up to 3 liars among up to 15 archives. Each write has a history of its own, which is its
+// position.
+fn random_scenario(seed: Int, start_of: fn(Int) -> Int) -> Scenario {
+  var rng = random.stream(seed, 1)
+  max_liars = rng.below(4)
+  archives = 4 * max_liars + 1 + rng.below(3)
+  var partners = List.filled_by(archives, at => Partner { name: "A{at}" })
+
+  // They all tell the same lies, which is the most dangerous.
+  conduct = Conduct {
+    forged_owner: if rng.chance(0.3) { "Ripley" } else { none },
+    inflated_number: if rng.chance(0.5) {
+      rng.choice([0, 2, 5, 900, Int.max_value()])
+    } else {
+      none
+    },
+    is_stale: rng.chance(0.5),
+    is_silent: rng.chance(0.2),
+    is_erratic: rng.chance(0.3),
+  }
+
+  for at in 0..max_liars { partners[at].conduct = conduct }
+  rng.shuffle(edit partners)
+
+  errands = List.filled_by(40, at => Errand {
+    start: u32(start_of(at)),
+    researcher: "R{rng.below(3)}",
+    task: Task {
+      artwork: if rng.chance(0.8) { "Harbour" } else { "Orchard" },
+      goal: if rng.chance(0.5) { :read } else { :write(["{at}"]) },
+    },
+  })
+
+  var delays: List<DelayRule> = [DelayRule { delay: Delay { low: 0, high: 30 }, parties: [] }]
+  for _ in 0..archives {
+    parties: List<Text> = ["R{rng.below(3)}", "A{rng.below(archives)}"]
+    delays.push(DelayRule { delay: Delay { low: 0, high: 200 }, parties })
+  }
+
+  Scenario {
+    partners,
+    quorums: Quorums { archives, max_liars },
+    errands,
+    delays,
+    timeout: u32(rng.between(20, 200)),
+    max_rounds: u32(rng.between(1, 6)),
+  }
+}
+
+fn expect_no_deception(outcomes: [Outcome]) {
+  writes = outcomes.count(outcome => outcome.errand.task.goal is :write(_))
+  for outcome in outcomes {
+    believed = outcome.operation.phase.believed() else continue
+    peers = outcomes.filter(other => other.errand.task.artwork == outcome.errand.task.artwork)
+    expect (believed.stamp.number == 0 and believed.history.is_empty())
+      or peers.any(
+        writer => writer.errand.start <= outcome.end
+          and writer.errand.task.goal == :write(believed.history)
+          and writer.operation.phase.draft()?.revision == believed
+      )
+
+    for earlier in peers {
+      if earlier.end < outcome.errand.start and earlier.operation.phase is :written(draft) {
+        completed = draft.revision.stamp
+        expect (believed.stamp.number, believed.stamp.write) >= (completed.number, completed.write)
+      }
+    }
+
+    if outcome.operation.phase.draft() is some(draft) {
+      expect draft.revision.stamp.number <= writes
+    }
+
+    expect outcome.deception is none
+  }
+}
+
+test "nobody is deceived when many researchers read and write at once" (seed: Int) {
+  scenario = random_scenario(seed, at => at * 15)
+  expect_no_deception(run(scenario, seed))
+}
+
+test "one at a time, it behaves like a single honest archive" (seed: Int) {
+  scenario = Scenario { ..random_scenario(seed, at => at * 1000), timeout: 400, max_rounds: 1 }
+  var model = Map<Text, (Int, List<Text>)>()
+  for outcome in run(scenario, seed) {
+    edit record = model.get_or_insert(outcome.errand.task.artwork, (0, []))
+    match outcome.errand.task.goal {
+      :read => {
+        expect outcome.operation.phase is :answered(answer)
+          and answer.stamp.number == record.0
+          and answer.history == record.1
+      }
+      :write(history) => {
+        record = (record.0 + 1, history)
+        expect outcome.operation.phase is :written(draft)
+          and draft.revision.stamp.number == record.0
+      }
+    }
+  }
+}
+
+test "once a busy spell is over, a reader gets an answer" (seed: Int) {
+  var scenario = Scenario { ..random_scenario(seed, at => at * 15), timeout: 400 }
+  scenario.errands.push(errand(100_000, "Ben", :read))
+  reader = run(scenario, seed)[40]
+  expect reader.operation.phase is :answered(_) and reader.retries.is_empty()
+}
+
+test "the busy scenarios do reach the hard cases" {
+  outcomes =
+    List.filled_by(20, seed => run(random_scenario(seed, at => at * 15), seed)).flat_map(run => run)
+  expect outcomes.any(outcome => outcome.retries.any(retry => retry.reason == :split_vote))
+  expect outcomes.any(outcome => outcome.operation.phase is :cannot_tell)
+  expect outcomes.any(outcome => outcome.operation.phase is :unconfirmed(_))
+  expect 2 * outcomes.count(outcome => outcome.operation.phase.believed() is not none)
+    > outcomes.size
+}
