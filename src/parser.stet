@@ -1,0 +1,188 @@
+// Reads a scenario from its text. README.md describes the lines.
+import ./client { Goal, Rounds, Task }
+import ./liar { Conduct }
+import ./quorum { Quorums }
+import ./revision { Number }
+import ./scenario { Delay, DelayRule, Errand, Milliseconds, Partner, Scenario, Timeout }
+
+// What's wrong with a scenario, and where, if it's the fault of one line.
+pub data Mistake { line: Int?, message: Text }
+
+type Problem { message: Text }
+
+pub fn parse(text: Str) -> Scenario {
+  var parser = Parser {}
+  for index, line in text.lines() {
+    parser.read_line(index + 1, line) catch problem {
+      fail Mistake { line: index + 1, message: problem.message }
+    }
+  }
+
+  parser.finish()
+}
+
+type Parser {
+  partners: List<Partner> = [],
+  max_liars: u32? = none,
+  timeout: Timeout? = none,
+  max_rounds: Rounds? = none,
+  errands: List<Errand> = [],
+  delays: List<(Int, DelayRule)> = [],  // With their lines, since names are checked at the end.
+}
+
+fn Parser.read_line(edit self, number: Int, line: Str) {
+  words = line.words().list()
+  if words.is_empty() or words[0].starts_with("#") { return }
+  if words.any(word => word.chars.any(c => c.is_unsafe_to_print())) {
+    fail Problem { message: "the line has a control character" }
+  }
+
+  if words[0] == "archives" { return @read_archives(words[1..]) }
+  if @partners.is_empty() { fail expected("archives NAME...") }
+  match words {
+    ["tolerate", count] => set_once(edit @max_liars, u32(whole_number(count, 0)), "tolerate")
+    ["timeout", ms] => set_once(edit @timeout, u32(whole_number(ms, 1)), "timeout")
+    ["rounds", count] => set_once(edit @max_rounds, u32(whole_number(count, 1)), "rounds")
+    ["liar", name, _, ..] => @read_lie(name, words[2..])
+    ["delay", range, ..] => @delays.push((number, read_delay(range, words[2..])))
+    ["at", start, researcher, verb, _, ..] => {
+      if @is_archive(researcher) {
+        fail Problem { message: "{researcher} is an archive, not a researcher" }
+      }
+
+      @errands.push(Errand {
+        start: u32(whole_number(start, 0)),
+        researcher,
+        task: read_task(verb, words[4..].join(" ")),
+      })
+    }
+    else => fail expected(usage(words[0]))
+  }
+}
+
+table usage(keyword: Str) -> Str {
+  "tolerate" => "tolerate COUNT"
+  "timeout"  => "timeout MS"
+  "rounds"   => "rounds COUNT"
+  "liar"     => "liar ARCHIVE, and then forges OWNER, inflates NUMBER, stale, silent or erratic"
+  "delay"    => "delay MS or delay MS..MS, and then at most two names"
+  "at"       => "at MS NAME reads ARTWORK, or at MS NAME writes ARTWORK = OWNER > OWNER..."
+  else       => "archives, tolerate, liar, delay, timeout, rounds or at"
+}
+
+fn Parser.read_archives(edit self, names: [Str]) {
+  if not @partners.is_empty() { fail given_twice("archives") }
+  if names.is_empty() { fail expected("archives NAME...") }
+  var seen = Set<Text>()
+  for name in names {
+    if not seen.add(name) { fail given_twice(name) }
+    @partners.push(Partner { name })
+  }
+}
+
+fn Parser.read_lie(edit self, name: Str, words: [Str]) {
+  at = @partners.find_where(partner => partner.name == name)
+    else fail Problem { message: "there's no archive named {name}" }
+  var conduct = @partners[at].conduct else Conduct {}
+  match words {
+    ["forges", _, ..] => set_once(edit conduct.forged_owner, words[1..].join(" "), "forges")
+    ["inflates", number] => set_once(
+      edit conduct.inflated_number,
+      Number(whole_number(number, 0, Int.max_value())),
+      "inflates",
+    )
+    ["stale"] => conduct.is_stale = true
+    ["silent"] => conduct.is_silent = true
+    ["erratic"] => conduct.is_erratic = true
+    else => fail expected(usage("liar"))
+  }
+
+  @partners[at].conduct = conduct
+}
+
+fn read_delay(range: Str, parties: [Str]) -> DelayRule {
+  if parties.size > 2 { fail expected(usage("delay")) }
+  (first, second) = range.cut_text("..")
+  low = whole_number(first, 0)
+  high = whole_number(second else first, low)
+  DelayRule {
+    delay: Delay { low: u32(low), high: u32(high) },
+    parties: parties.map(name => "{name}"),
+  }
+}
+
+fn read_task(verb: Str, rest: Str) -> Task {
+  (title, owners) = rest.cut('=')
+  goal: Goal = match (verb, owners) {
+    ("reads", none) => :read
+    ("writes", some(listed)) => :write(listed.split('>').map(owner => "{owner.trim()}"))
+    else => fail expected(usage("at"))
+  }
+
+  if title.is_blank() { fail Problem { message: "the artwork has no title" } }
+  if goal is :write(history) and history.any(owner => owner.is_empty()) {
+    fail Problem { message: "an owner has no name" }
+  }
+
+  Task { artwork: title.trim(), goal }
+}
+
+fn Parser.finish(self) -> Scenario {
+  if @partners.is_empty() {
+    fail Mistake { line: none, message: "there's no archives line" }
+  }
+
+  max_liars = @max_liars else fail Mistake { line: none, message: "there's no tolerate line" }
+  quorums = Quorums.of(@partners.size, max_liars) else {
+    fewest = quorum.fewest_archives(max_liars)
+    message =
+      "outvoting {Int(max_liars).with_noun("liar", "liars")} takes at least {fewest} archives"
+    fail Mistake { line: none, message }
+  }
+
+  for (line, rule) in @delays {
+    @check_parties(rule.parties) catch problem { fail Mistake { line, message: problem.message } }
+  }
+
+  var parsed = Scenario {
+    partners: @partners,
+    quorums,
+    errands: @errands,
+    delays: @delays.map(delay => delay.1),
+  }
+
+  if @timeout is some(timeout) { parsed.timeout = timeout }
+  if @max_rounds is some(max_rounds) { parsed.max_rounds = max_rounds }
+  parsed
+}
+
+// A delay that fits no message is surely a slip.
+fn Parser.check_parties(self, parties: [Text]) {
+  for name in parties {
+    if not @is_archive(name) and not @errands.any(errand => errand.researcher == name) {
+      fail Problem { message: "there's no archive or researcher named {name}" }
+    }
+  }
+
+  if parties is [one, other] and @is_archive(one) == @is_archive(other) {
+    fail Problem { message: "messages only go between a researcher and an archive" }
+  }
+}
+
+fn Parser.is_archive(self, name: Str) -> Bool { @partners.any(partner => partner.name == name) }
+
+fn whole_number(word: Str, low: Int, high: Int = u32.max_value()) -> Int {
+  claim if succeeds { low <= result <= high }
+
+  if word.to_int() is some(number) and low <= number <= high { return number }
+  fail Problem { message: "\"{word}\" isn't a whole number from {low} to {high}" }
+}
+
+fn set_once<T>(edit setting: T?, take value: T, keyword: Str) {
+  if setting is not none { fail given_twice(keyword) }
+  setting = value
+}
+
+fn expected(form: Str) -> Problem { Problem { message: "expected {form}" } }
+
+fn given_twice(word: Str) -> Problem { Problem { message: "{word} is given twice" } }

@@ -1,0 +1,87 @@
+const header = "archives A B C D E\ntolerate 1\n"
+
+fn complaint(text: Str) -> Text {
+  _ = parse(text) catch mistake {
+    return if mistake.line is some(line) { "{line}: {mistake.message}" } else { mistake.message }
+  }
+
+  "none"
+}
+
+test "every kind of line" {
+  scenario = parse("""
+    # A comment.
+    archives A B C D E
+    tolerate 1
+
+    liar B forges Tom  Ripley
+    liar B inflates 900
+    liar C stale
+    liar C silent
+    liar C erratic
+    delay 1..9
+    delay 50 Ann D
+    timeout 70
+    rounds 2
+    at 5 Ann writes Study #2: Dusk = Van Aelst>Moreau
+    at 0 Ben reads   Study #2:  Dusk
+    """)
+  expect scenario == Scenario {
+    partners: [
+      Partner { name: "A" },
+      Partner { name: "B", conduct: Conduct { forged_owner: "Tom Ripley", inflated_number: 900 } },
+      Partner { name: "C", conduct: Conduct { is_stale: true, is_silent: true, is_erratic: true } },
+      Partner { name: "D" },
+      Partner { name: "E" },
+    ],
+    quorums: Quorums { archives: 5, max_liars: 1 },
+    errands: [
+      Errand {
+        start: 5,
+        researcher: "Ann",
+        task: Task { artwork: "Study #2: Dusk", goal: :write(["Van Aelst", "Moreau"]) },
+      },
+      Errand { start: 0, researcher: "Ben", task: Task { artwork: "Study #2: Dusk", goal: :read } },
+    ],
+    delays: [
+      DelayRule { delay: Delay { low: 1, high: 9 }, parties: [] },
+      DelayRule { delay: Delay { low: 50, high: 50 }, parties: ["Ann", "D"] },
+    ],
+    timeout: 70,
+    max_rounds: 2,
+  }
+}
+
+test complaint {
+  ""                             => "there's no archives line"
+  "archives A"                   => "there's no tolerate line"
+  "archives"                     => "1: expected archives NAME..."
+  "tolerate 1"                   => "1: expected archives NAME..."
+  "archives A B A"               => "1: A is given twice"
+  "archives A\r\ntolerate 0\r\n" => "none"
+  "archives A B C D\ntolerate 1" => "outvoting 1 liar takes at least 5 archives"
+}
+
+fn complaint_about_line(line: Str) -> Text { complaint(header + line) }
+
+test complaint_about_line {
+  "archives F"                     => "3: archives is given twice"
+  "tolerate 0"                     => "3: tolerate is given twice"
+  "hello"                          => "3: expected archives, tolerate, liar, delay, timeout, rounds or at"
+  "timeout"                        => "3: expected timeout MS"
+  "timeout 0"                      => "3: \"0\" isn't a whole number from 1 to 4294967295"
+  "rounds 4294967296"              => "3: \"4294967296\" isn't a whole number from 1 to 4294967295"
+  "liar F silent"                  => "3: there's no archive named F"
+  "liar A forges"                  => "3: expected {usage("liar")}"
+  "liar A inflates -1"             => "3: \"-1\" isn't a whole number from 0 to 9223372036854775807"
+  "delay 9..1"                     => "3: \"1\" isn't a whole number from 9 to 4294967295"
+  "delay 9 Ann"                    => "3: there's no archive or researcher named Ann"
+  "delay 9 A B"                    => "3: messages only go between a researcher and an archive"
+  "delay 9 A B C"                  => "3: expected {usage("delay")}"
+  "at 0 A reads Dusk"              => "3: A is an archive, not a researcher"
+  "at 0 Ann reads Dusk = Moreau"   => "3: expected {usage("at")}"
+  "at 0 Ann writes Dusk"           => "3: expected {usage("at")}"
+  "at 0 Ann writes = Moreau"       => "3: the artwork has no title"
+  "at 0 Ann writes Dusk = Aelst >" => "3: an owner has no name"
+  "at 0 Ann reads \u{1b}[2J"       => "3: the line has a control character"
+}
