@@ -1,0 +1,143 @@
+// What the command prints: each answer, with its supporters and dissenters.
+import ./cluster { Deception }
+import ./liar { Conduct }
+import ./revision { Revision }
+import ./scenario { Partner, Scenario }
+import ./simulation { Outcome }
+import ./vote { Report }
+
+pub fn describe_setup(scenario: Scenario) -> Text {
+  quorums = scenario.quorums
+  var text =
+    "{quorums.archives.with_noun("archive", "archives")}, of which {quorums.max_liars} may lie. "
+  text += "A quorum is {quorums.needed()}, and an answer needs "
+  text += "{(quorums.max_liars + 1).with_noun("supporter", "supporters")}.\n"
+  for partner in scenario.partners {
+    if partner.conduct is some(conduct) { text += "{partner.name} {describe_conduct(conduct)}.\n" }
+  }
+
+  if scenario.partners.count(partner => partner.conduct is not none) > quorums.max_liars {
+    text += "That's more liars than stated, so answers may be wrong.\n"
+  }
+
+  text
+}
+
+fn describe_conduct(conduct: Conduct) -> Text {
+  var lies = List<Text>()
+  if conduct.is_stale { lies.push("serves stale copies") }
+  if conduct.forged_owner is some(owner) { lies.push("forges the owner {owner}") }
+  if conduct.inflated_number is some(number) { lies.push("inflates revision numbers to {number}") }
+  if conduct.is_silent { lies.push("stays silent") }
+  if lies.is_empty() { return "counts as a liar, but has no lie to tell" }
+  lies.join(" and ") + if conduct.is_erratic { ", erratically" } else { "" }
+}
+
+pub fn describe_outcome(partners: [Partner], outcome: Outcome) -> Text {
+  errand = outcome.errand
+  operation = outcome.operation
+  verb = if errand.task.goal is :read { "reads" } else { "writes" }
+  var text =
+    "{errand.researcher} {verb} {errand.task.artwork} ({errand.start} to {outcome.end} ms)\n"
+  for retry in outcome.retries {
+    match retry.reason {
+      :too_few_replies(heard) =>
+        text += row("read again", "at {retry.time} ms, as only {heard} had replied")
+      :split_vote => text += row("read again", "at {retry.time} ms, as the replies settled nothing")
+      :too_few_confirmations(_) => {}  // These come after the vote.
+    }
+  }
+
+  believed = operation.phase.believed()
+  text += row(
+    if errand.task.goal is :read { "answer" } else { "found" },
+    if believed is some(known) { describe(known) } else { "cannot tell" },
+  )
+  text += describe_vote(partners, operation.reports, believed)
+  if outcome.deception is some(deception) { text += row("DECEIVED", explain(deception)) }
+  if errand.task.goal is :write(_) { text += describe_storing(partners, outcome) }
+  text
+}
+
+table explain(deception: Deception) -> Str {
+  :never_written => "nobody wrote that revision"
+  :outdated      => "a newer write had already completed"
+}
+
+// Every archive is named once. Those that said the same thing share a row.
+fn describe_vote(partners: [Partner], reports: [Report], believed: Revision?) -> Text {
+  var supporters = List<Text>(), unheard = List<Text>(), others = Map<Revision, List<Text>>()
+  for at, report in reports {
+    name = partners[at].name
+    match report {
+      none => unheard.push(name)
+      some(reported) if reported == believed => supporters.push(name)
+      some(reported) => others.get_or_insert(reported, []).push(name)
+    }
+  }
+
+  var text = ""
+  if believed is not none {
+    text += row("supporters", list(supporters))
+    if others.is_empty() { text += row("dissenters", "none") }
+  }
+
+  for reported, names in others {
+    // Otherwise two writes of the same history under the same number would look alike.
+    is_rival = believed is some(known)
+      and known.stamp.number == reported.stamp.number
+      and known.stamp != reported.stamp
+    text += row(
+      if believed is none { "heard from" } else { "dissenters" },
+      "{list(names)}, with {if is_rival { "a rival " } else { "" }}{describe(reported)}",
+    )
+  }
+
+  if not unheard.is_empty() { text += row("not heard", list(unheard)) }
+  text
+}
+
+fn describe_storing(partners: [Partner], outcome: Outcome) -> Text {
+  operation = outcome.operation
+  draft = operation.phase.draft() else {
+    is_last = operation.phase is :out_of_numbers(_)
+    return row("wrote", if is_last { "nothing, as there's no higher number" } else { "nothing" })
+  }
+
+  var text = ""
+  for retry in outcome.retries {
+    if retry.reason is :too_few_confirmations(count) {
+      text += row("sent again", "at {retry.time} ms, as only {count} had confirmed")
+    }
+  }
+
+  var confirmers = List<Text>()
+  for at, has_confirmed in operation.confirmed {
+    if has_confirmed { confirmers.push(partners[at].name) }
+  }
+
+  if operation.phase is :written(_) {
+    text + row("wrote", describe(draft.revision)) + row("confirmed", list(confirmers))
+  } else {
+    text
+      + row("sent", describe(draft.revision))
+      + row("confirmed", "{list(confirmers)} (no quorum, so readers may or may not see it)")
+  }
+}
+
+fn describe(revision: Revision) -> Text {
+  if revision == Revision.blank() { return "no record" }
+  owners: Text = if revision.history.is_empty() {
+    "no owners"
+  } else {
+    revision.history.join(" > ")
+  }
+
+  "revision {revision.stamp.number}: {owners}"
+}
+
+fn list(names: [Text]) -> Text {
+  if names.is_empty() { "none" } else { names.join(", ") }
+}
+
+fn row(label: Str, content: Str) -> Text { "  {label.pad_end(10)}  {content}\n" }

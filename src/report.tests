@@ -1,0 +1,110 @@
+import ./parser
+import ./revision { Stamp }
+
+// The last outcome, among five archives whose messages take 10 ms.
+fn last_outcome(lines: Str) -> Text {
+  parsed = parser.parse("archives A B C D E\ntolerate 1\ndelay 10\n{lines}")
+  outcomes = simulation.run(parsed, 1)
+  describe_outcome(parsed.partners, outcomes[outcomes.size - 1])
+}
+
+test "the setup names each liar, and warns of too many" {
+  parsed = parser.parse("""
+    archives A B C D E
+    tolerate 1
+    liar A forges Ripley
+    liar A inflates 900
+    liar B silent
+    liar B erratic
+    """)
+  expect describe_setup(parsed) == """
+    5 archives, of which 1 may lie. A quorum is 4, and an answer needs 2 supporters.
+    A forges the owner Ripley and inflates revision numbers to 900.
+    B stays silent, erratically.
+    That's more liars than stated, so answers may be wrong.
+
+    """
+}
+
+test "a write shows what it was numbered from" {
+  expect last_outcome("liar A inflates 900\nat 0 Ann writes Dusk = Aelst > Moreau") == """
+    Ann writes Dusk (0 to 40 ms)
+      found       no record
+      supporters  B, C, D
+      dissenters  A, with revision 900: no owners
+      not heard   E
+      wrote       revision 1: Aelst > Moreau
+      confirmed   A, B, C, D
+
+    """
+}
+
+test "a write that cannot tell the last number writes nothing" {
+  expect last_outcome("liar A silent\nliar B silent\nrounds 2\nat 0 Ann writes Dusk = Aelst") == """
+    Ann writes Dusk (0 to 400 ms)
+      read again  at 200 ms, as only 3 had replied
+      found       cannot tell
+      heard from  C, D, E, with no record
+      not heard   A, B
+      wrote       nothing
+
+    """
+}
+
+test "a write that too few confirm isn't called written" {
+  // With this seed, A replies only to the second of its four requests.
+  lies = "liar A silent\nliar A erratic\nliar B silent"
+  expect last_outcome("{lies}\nrounds 2\nat 0 Ann writes Dusk = Aelst") == """
+    Ann writes Dusk (0 to 620 ms)
+      read again  at 200 ms, as only 3 had replied
+      found       no record
+      supporters  A, C, D, E
+      dissenters  none
+      not heard   B
+      sent again  at 420 ms, as only 3 had confirmed
+      sent        revision 1: Aelst
+      confirmed   C, D, E (no quorum, so readers may or may not see it)
+
+    """
+}
+
+test "too many liars can use up the numbers" {
+  lies = "liar A inflates {Int.max_value()}\nliar B inflates {Int.max_value()}"
+  expect last_outcome("{lies}\nat 0 Ann writes Dusk = Aelst").ends_with("""
+      DECEIVED    nobody wrote that revision
+      wrote       nothing, as there's no higher number
+
+    """)
+}
+
+test "a rival write with the same number and owners is told apart" {
+  believed = Revision { stamp: Stamp { number: 1, write: 1 }, history: ["Aelst"] }
+  rival = Revision { ..believed, stamp: Stamp { number: 1, write: 0 } }
+  expect describe_vote([Partner { name: "A" }, Partner { name: "B" }], [rival, believed], believed)
+    == "  supporters  B\n  dissenters  A, with a rival revision 1: Aelst\n"
+}
+
+table Said  | owner: Str {
+  truth     | "Aelst"
+  lie       | "Ripley"
+  other_lie | "Keating"
+}
+
+fn Said.revision(self) -> Revision {
+  Revision { stamp: Stamp { number: 1, write: 0 }, history: [@owner] }
+}
+
+test "each archive is shown once, beside what it said" (votes: List<Said?>) {
+  partners = List.filled_by(votes.size, at => Partner { name: "<{at}>" })
+  reports = votes.map(vote => vote.map(said => said.revision()))
+  text = describe_vote(partners, reports, Said.truth.revision())
+  for at, cast in votes {
+    expect text.count("<{at}>") == 1
+    line = text.lines().first_where(line => line.contains("<{at}>")) else panic("it was counted")
+    expect match cast {
+      none => line.starts_with("  not heard")
+      some(:truth) => line.starts_with("  supporters")
+      some(said) => line.starts_with("  dissenters") and line.ends_with(said.owner)
+    }
+  }
+}
