@@ -1,4 +1,3 @@
-import random
 import ./client { Goal }
 
 // Runs one round of an operation, in which just these archives hear the request and are heard.
