@@ -32,8 +32,19 @@ pub fn decide(quorums: Quorums, reports: [Report]) -> Revision? {
   }
 
   if count_heard(reports) < quorums.needed() { return none }
-  for report in reports {
-    if report is some(revision) and is_believable(quorums, reports, revision) { return revision }
+
+  // Most reports repeat a few revisions, so each is only counted once.
+  var rejected = List<Revision>()
+  for at, report in reports {
+    invariant every tried in rejected { not is_believable(quorums, reports, tried) }
+    invariant every earlier in reports[..at] {
+      if earlier is some(tried) { rejected.has(tried) }
+    }
+
+    revision = report else continue
+    if rejected.has(revision) { continue }
+    if is_believable(quorums, reports, revision) { return revision }
+    rejected.push(revision)
   }
 
   none
