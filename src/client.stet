@@ -55,6 +55,11 @@ pub type Operation {
   // A write is complete only once a quorum has confirmed it.
   claim if @phase is :written(_) { @confirmed.count(has => has) >= @quorums.needed() }
 
+  // The researcher's task is never altered, and an outcome is final.
+  claim every method {
+    @task == old @task and if (old self).request() is none { self == old self }
+  }
+
 // The revision that the vote settled on.
 pub fn Phase.believed(self) -> Revision? {
   match self {
@@ -97,6 +102,21 @@ pub fn Operation.request(self) -> Request? {
 // A reply to an earlier round counts too, since it was made after this operation began.
 pub fn Operation.receive(edit self, archive: Size, take reply: Reply) -> Action {
   require archive < @quorums.archives
+
+  // While it's wanted, a reply is recorded as it came, under its sender's name alone.
+  claim @reports
+    == if old @phase is :asking and old reply is :report(reported) {
+      (old @reports).with_item_at(archive, reported)
+    } else {
+      old @reports
+    }
+
+  claim @confirmed
+    == if old @phase is :storing(_) and old reply is :stored {
+      (old @confirmed).with_item_at(archive, true)
+    } else {
+      old @confirmed
+    }
 
   match take reply {
     :report(reported) => {
