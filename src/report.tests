@@ -77,6 +77,21 @@ test "too many liars can use up the numbers" {
     """)
 }
 
+test "too many stale archives can hide a completed write" {
+  writes = "at 0 Ann writes Dusk = Aelst\nat 100 Ann writes Dusk = Moreau"
+  lies = "liar A stale\nliar B stale\ndelay 900 Ann E\ndelay 50 Ben C"
+  expect last_outcome("{lies}\n{writes}\nat 200 Ben reads Dusk") == """
+    Ben reads Dusk (200 to 220 ms)
+      answer      revision 1: Aelst
+      supporters  A, B
+      dissenters  D, with revision 2: Moreau
+      dissenters  E, with no record
+      not heard   C
+      DECEIVED    a newer write had already completed
+
+    """
+}
+
 test "a rival write with the same number and owners is told apart" {
   believed = Revision { stamp: Stamp { number: 1, write: 1 }, history: ["Aelst"] }
   rival = Revision { ..believed, stamp: Stamp { number: 1, write: 0 } }
