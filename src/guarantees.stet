@@ -12,6 +12,7 @@ proof fn is_not_deceived(cluster: Cluster, id: Size, believed: Revision) {
 
   reports = cluster.operations[id].reports
   if marked(cluster.lies) <= cluster.quorums.max_liars {
+    // An honest archive reported it, and those only keep what was written.
     outvoting.has_honest_supporter(cluster.quorums, cluster.lies, reports, believed)
     if cluster.preceding[id] is some(completed) {
       outvoting.is_not_outdated(
@@ -59,7 +60,6 @@ pub proof fn quiet_read_is_answered(cluster: Cluster, id: Size) {
   outvoting.quiet_vote_settles(cluster.quorums, cluster.lies, reports, last, confirmed)
   if cluster.operations[id].phase.believed() is some(believed) {
     is_not_deceived(cluster, id, believed)
-    outvoting.has_honest_supporter(cluster.quorums, cluster.lies, reports, believed)
   }
 }
 

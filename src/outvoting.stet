@@ -22,8 +22,6 @@ pub proof fn has_honest_supporter(
 ) {
   require is_tolerated(quorums, lies, reports), is_believable(quorums, reports, believed)
   claim any at in 0..reports.size { not lies[at] and reports[at] == believed }
-
-  only_liars_support(lies, reports, believed)
 }
 
 // If a quorum confirmed a write, and its honest members report nothing older, then nothing older is
@@ -71,9 +69,7 @@ pub proof fn quiet_vote_settles(
 
   overlap_supports(lies, reports, confirmed, written)
   only_liars_are_newer(lies, reports, written)
-  prove is_believable(quorums, reports, written)
   if vote.decide(quorums, reports) is some(believed) {
-    has_honest_supporter(quorums, lies, reports, believed)
     is_not_outdated(quorums, lies, reports, believed, written.stamp, confirmed)
   }
 }
@@ -105,6 +101,8 @@ pub proof fn inventions_change_nothing(
   }
 
   if vote.decide(quorums, reports) is some(one) and vote.decide(quorums, swapped) is some(other) {
+    // Each winner's supporters are honest, so they're in both votes, and would veto an older
+    // winner.
     has_honest_supporter(quorums, lies, reports, one)
     has_honest_supporter(quorums, lies, swapped, other)
     if one.stamp.is_before(other.stamp) { supporters_are_newer(swapped, other, reports, one) }
@@ -129,16 +127,6 @@ proof fn supporters_are_newer(
   if last >= 0 {
     supporters_are_newer(reports[..last], newer, swapped[..last], older)
   }
-}
-
-proof fn only_liars_support(lies: [Bool], reports: [Report], revision: Revision) {
-  require lies.size == reports.size
-  claim if every at in 0..reports.size { lies[at] or reports[at] != revision } {
-    count_supporting(reports, revision) <= marked(lies)
-  }
-
-  last = reports.size - 1
-  if last >= 0 { only_liars_support(lies[..last], reports[..last], revision) }
 }
 
 proof fn only_liars_are_newer(lies: [Bool], reports: [Report], revision: Revision) {
