@@ -26,3 +26,16 @@ With any number of liars:
    lying. Otherwise I'm told that the client cannot tell.
 6. I'm only told that my write is complete after a quorum has confirmed it.
 7. The supporters and dissenters that I'm shown are what the archives really told my client.
+
+## Other rules that a user would notice
+- Writes that overlap can get the same number. The one that began later counts as newer, and a
+  dissenter that holds the other is shown with "a rival revision".
+- A write that too few archives confirm in time is shown as "sent". It isn't withdrawn, and may be read.
+- A write that cannot tell the last revision writes nothing.
+- Silent and stale archives count toward the stated number of liars. Slow ones don't.
+- A client finishes as soon as it can, so an archive that's "not heard" may only have been slower.
+- A late reply to an earlier round still counts, and each archive's last reply to arrive is its vote.
+- A researcher's reads and writes are independent, and may overlap each other.
+- Names and titles are compared exactly, except that a run of spaces counts as one. A title can't
+  contain `=`, and a written owner can't contain `>`.
+- Times and counts in a scenario go up to 4,294,967,295.
