@@ -3,9 +3,10 @@
 ## Open questions about the spec
 - **Is a write a whole history, or one more owner?** It's a whole history here. Of two writes that
   overlap, one supersedes the other, and they aren't merged.
-- **How strict is "never influences"?** Strict. A writer numbers its revision from one that it
-  believes, exactly as a reader would. So when a read can't tell, a write can't go ahead either. The
-  usual shortcut, dropping the highest few numbers, always goes ahead, but lets a liar's number count.
+- **How strict is "never influences"?** A writer numbers its revision from one that it believes,
+  exactly as a reader would. So when a read can't tell, a write can't go ahead either. The usual
+  shortcut, dropping the highest few numbers, always goes ahead, but lets a liar's number count. While
+  writes overlap, a lie can still delay the vote, and so affect which real revision it finds (rule 3).
 - **Can a researcher crash, or a message be lost for good?** The spec names only delays, so in the
   simulation neither happens. Answers would stay right if they did, but a write that's stranded at a
   few archives could leave an artwork at "cannot tell" until it's sent again.
@@ -17,7 +18,10 @@ With no more liars than the stated number:
 1. A read never gives me a history that nobody wrote for that artwork.
 2. A read never gives me anything older than a write that had completed before I asked.
 3. My revision's number is one more than that of a revision that was really written, and higher than
-   that of any write that had completed before I began. No invented number changes it.
+   that of any write that had completed before I began. It's never worked out from an invented
+   number: the same honest replies give the same number whatever is invented, or give none yet. If
+   no other write is newer than the last completed one, mine is exactly one more than that. Otherwise
+   a lie may make my client wait or read again, and so number from a newer real revision, or give up.
 4. Liars can't keep an answer from me by lying or by silence, unless a write is still on its way.
 
 With any number of liars:

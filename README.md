@@ -62,10 +62,12 @@ With no more liars than stated:
   no older than any write that had completed when the read began.
 - A new revision's number is one more than that of a revision that was really written (or 1), and is
   higher than that of any write that had completed when this one began.
-- If no newer write has been sent, any quorum of replies gives the last completed write. The honest
-  archives are enough for a quorum.
-- In a vote, swapping the liars' inventions for others can't change the number that's believed
-  (src/outvoting.stet). It can make the vote unsettled, so that the client reads again.
+- If no other client has sent a newer write, any quorum of replies gives the last completed write, and
+  a new revision's number is exactly one more. The honest archives are enough for a quorum.
+- Two writers' runs with the same honest replies give the same number, whatever the liars invent, if
+  they both give one. An invention can leave the vote unsettled, and the client may then hear of a
+  newer real revision. If Ben's read in examples/overlap.txt is made a write, he writes revision 2
+  under `inflates 0`, but reads again and writes revision 3 under `inflates 99`.
 
 With any number of liars:
 - Nothing is believed unless a quorum has replied, and more than the stated number repeat it.

@@ -55,6 +55,15 @@ pub type Operation {
   // A write is complete only once a quorum has confirmed it.
   claim if @phase is :written(_) { @confirmed.count(has => has) >= @quorums.needed() }
 
+  // A vote that has settled is closed, and a draft keeps its number.
+  claim every method {
+    if (old @phase).believed() is not none {
+      @reports == old @reports
+        and @phase.believed() == (old @phase).believed()
+        and @phase.draft() == (old @phase).draft()
+    }
+  }
+
   // The researcher's task is never altered, and an outcome is final.
   claim every method {
     @task == old @task and if (old self).request() is none { self == old self }

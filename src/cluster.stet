@@ -71,6 +71,15 @@ pub type Cluster {
       }
     }
   }
+
+  // A write isn't numbered from itself: its vote is over before any archive has its revision.
+  claim every id, operation in @operations {
+    every at, report in operation.reports {
+      if not @lies[at] and report is some(reported) {
+        reported == Revision.blank() or reported.stamp.write != id
+      }
+    }
+  }
   claim every operation in @operations {
     every at, has_confirmed in operation.confirmed {
       if not @lies[at] and has_confirmed { has_stored(@archives[at], operation) }

@@ -38,19 +38,67 @@ pub proof fn numbers_are_not_invented(cluster: Cluster, id: Size) {
   }
 }
 
-// If no newer write has been sent to be stored, then the first quorum of replies gives a client the
-// last completed write, whatever the liars among them say.
-pub proof fn quiet_read_is_answered(cluster: Cluster, id: Size) {
-  require id < cluster.operations.size, marked(cluster.lies) <= cluster.quorums.max_liars
-  require vote.count_heard(cluster.operations[id].reports) >= cluster.quorums.needed()
-  require every other in cluster.operations {
-    if other.task.artwork == cluster.operations[id].task.artwork
+// Take two runs in which a writer has the same replies from the honest archives, and any inventions
+// from the liars. If it drafts a revision in both, then they have the same number. An invention can
+// still leave the vote unsettled, and later replies may hold a newer revision.
+pub proof fn same_replies_give_same_number(one: Cluster, other: Cluster, id: Size) {
+  require id < one.operations.size, id < other.operations.size
+  require one.quorums == other.quorums, one.lies == other.lies
+  require marked(one.lies) <= one.quorums.max_liars
+  require every at, is_liar in one.lies {
+    if is_liar {
+      told_nothing_real(one, id, at) and told_nothing_real(other, id, at)
+    } else {
+      one.operations[id].reports[at] == other.operations[id].reports[at]
+    }
+  }
+
+  claim if one.operations[id].phase.draft() is some(first)
+      and other.operations[id].phase.draft() is some(second) {
+    first.revision.stamp.number == second.revision.stamp.number
+  }
+
+  if one.operations[id].phase.draft() is some(first)
+      and other.operations[id].phase.draft() is some(second) {
+    outvoting.believed_stamps_agree(
+      one.quorums,
+      one.lies,
+      one.operations[id].reports,
+      first.basis,
+      other.operations[id].reports,
+      second.basis,
+    )
+  }
+}
+
+// This archive hasn't been heard, or has reported a revision that nobody wrote.
+pub spec fn told_nothing_real(cluster: Cluster, id: Size, archive: Int) -> Bool {
+  if cluster.operations.get(id) is some(operation)
+      and operation.reports.get(archive) is some(some(reported)) {
+    not was_written(cluster.operations, operation.task.artwork, reported)
+  }
+}
+
+// No other client has sent a revision of this artwork that's newer than the last completed write.
+pub spec fn is_quiet(cluster: Cluster, id: Size) -> Bool {
+  id < cluster.operations.size and every other in cluster.operations {
+    if other.id != id
+        and other.task.artwork == cluster.operations[id].task.artwork
         and other.phase.draft() is some(draft) {
       not last_before(cluster, id).stamp.is_before(draft.revision.stamp)
     }
   }
+}
 
+// When it's quiet, the first quorum of replies gives a reader or a writer the last completed write,
+// whatever the liars among them say. So nothing that they do changes the next number.
+pub proof fn quiet_read_is_answered(cluster: Cluster, id: Size) {
+  require is_quiet(cluster, id), marked(cluster.lies) <= cluster.quorums.max_liars
+  require vote.count_heard(cluster.operations[id].reports) >= cluster.quorums.needed()
   claim cluster.operations[id].phase.believed() == last_before(cluster, id)
+  claim if cluster.operations[id].phase.draft() is some(draft) {
+    draft.revision.stamp.number == last_before(cluster, id).stamp.number + 1
+  }
 
   reports = cluster.operations[id].reports
   last = last_before(cluster, id)

@@ -39,6 +39,23 @@ test "an overlapping write forces a second reading" with scenarios {
   })
 }
 
+// Revision 2 is on its way when Ben begins, and has arrived by his second round.
+test "a lie can make a writer read again, and then number from a newer revision" with scenarios {
+  writes = overlap.replace("Ben reads Harbour at Dusk", "Ben writes Harbour at Dusk = Okafor")
+  with_tool(() => {
+    at_once = run_command("", input: writes.replace("inflates 99", "inflates 0")).stdout
+    expect not at_once.contains("read again")
+    expect at_once.contains("  wrote       revision 2: Okafor\n")
+
+    later = run_command("", input: writes.replace("99", "{each(99, Int.max_value())}")).stdout
+    expect later.contains("""
+        read again  at 900 ms, as the replies settled nothing
+        found       revision 2: Van Aelst > Galerie Moreau
+      """)
+    expect later.contains("  wrote       revision 3: Okafor\n")
+  })
+}
+
 test "a reader with no rounds left says that it cannot tell" with scenarios {
   with_tool(() => {
     ran = run_command("", input: "{overlap}rounds 1")

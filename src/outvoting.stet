@@ -101,13 +101,29 @@ pub proof fn inventions_change_nothing(
   }
 
   if vote.decide(quorums, reports) is some(one) and vote.decide(quorums, swapped) is some(other) {
-    // Each winner's supporters are honest, so they're in both votes, and would veto an older
-    // winner.
-    has_honest_supporter(quorums, lies, reports, one)
-    has_honest_supporter(quorums, lies, swapped, other)
-    if one.stamp.is_before(other.stamp) { supporters_are_newer(swapped, other, reports, one) }
-    if other.stamp.is_before(one.stamp) { supporters_are_newer(reports, one, swapped, other) }
+    believed_stamps_agree(quorums, lies, reports, one, swapped, other)
   }
+}
+
+pub proof fn believed_stamps_agree(
+  quorums: Quorums,
+  lies: [Bool],
+  reports: [Report],
+  one: Revision,
+  swapped: [Report],
+  other: Revision,
+) {
+  require is_tolerated(quorums, lies, reports), is_tolerated(quorums, lies, swapped)
+  require every at in 0..lies.size { lies[at] or reports[at] == swapped[at] }
+  require liars_invent(lies, reports), liars_invent(lies, swapped)
+  require is_believable(quorums, reports, one), is_believable(quorums, swapped, other)
+  claim one.stamp == other.stamp
+
+  // Each winner's supporters are honest, so they're in both votes, and would veto an older winner.
+  has_honest_supporter(quorums, lies, reports, one)
+  has_honest_supporter(quorums, lies, swapped, other)
+  if one.stamp.is_before(other.stamp) { supporters_are_newer(swapped, other, reports, one) }
+  if other.stamp.is_before(one.stamp) { supporters_are_newer(reports, one, swapped, other) }
 }
 
 proof fn supporters_are_newer(
