@@ -106,6 +106,15 @@ pub type Cluster {
   }
   claim every method { (old @preceding).is_prefix_of(@preceding) }
 
+  // The promises depend on who lies and on the stated number, so those never change.
+  claim every method { @lies == old @lies and @quorums == old @quorums }
+
+  // No operation is dropped, or given another task.
+  claim every method {
+    @operations.size >= old @operations.size
+      and every id, earlier in old @operations { @operations[id].task == earlier.task }
+  }
+
 spec fn is_request_of(operation: Operation, request: Request) -> Bool {
   match request {
     :ask(artwork) => artwork == operation.task.artwork
@@ -151,6 +160,7 @@ spec fn covers(newest: Completed?, stamp: Stamp) -> Bool {
 // `lies` may mark more liars than `quorums` allows for.
 pub fn Cluster.new(quorums: Quorums, take lies: List<Bool>, max_rounds: Rounds) -> Cluster {
   require lies.size == quorums.archives
+  claim result.quorums == quorums and result.lies == old lies and result.operations.is_empty()
 
   Cluster {
     quorums,

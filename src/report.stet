@@ -16,7 +16,7 @@ pub fn describe_setup(scenario: Scenario) -> Text {
     if partner.conduct is some(conduct) { text += "{partner.name} {describe_conduct(conduct)}.\n" }
   }
 
-  if scenario.partners.count(partner => partner.conduct is not none) > quorums.max_liars {
+  if scenario.has_too_many_liars() {
     text += "That's more liars than stated, so answers may be wrong.\n"
   }
 

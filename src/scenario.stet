@@ -30,6 +30,10 @@ pub data Scenario {
   max_rounds: Rounds = 5,
 } where partners.size == quorums.archives
 
+pub fn Scenario.has_too_many_liars(self) -> Bool {
+  @partners.count(partner => partner.conduct is not none) > @quorums.max_liars
+}
+
 const default_delay = Delay { low: 5, high: 25 }
 
 // The last rule that fits decides.

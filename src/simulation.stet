@@ -3,6 +3,7 @@ import random { Rng }
 import ./client { Action, Operation }
 import ./cluster { Cluster, Deception, Envelope, Ticket }
 import ./liar { Liar }
+import ./revision { Revision }
 import ./scenario { Errand, Scenario }
 import ./vote
 
@@ -21,13 +22,46 @@ pub data Outcome {
 
 // Runs until every message has arrived. The outcomes are in the order that they began.
 pub fn run(scenario: Scenario, seed: Int) -> List<Outcome> {
+  // Each outcome is that of one of the scenario's errands, under the scenario's quorums.
+  claim every outcome in result {
+    scenario.errands.has(outcome.errand)
+      and outcome.operation.task == outcome.errand.task
+      and outcome.operation.quorums == scenario.quorums
+  }
+
+  // If the scenario has no more liars than it states, then nobody is deceived.
+  claim if is_within_limit(scenario) {
+    every outcome in result { outcome.deception is none }
+  }
+
+  // Nor is anyone given a history that the scenario doesn't write for that artwork.
+  claim if is_within_limit(scenario) {
+    every outcome in result {
+      if outcome.operation.phase.believed() is some(believed) {
+        is_in_scenario(scenario, outcome.errand.task.artwork, believed)
+      }
+    }
+  }
+
   var simulation = Simulation(scenario, seed)
   while simulation.agenda.pop(comes_first) is some(entry) {
+    invariant simulation.scenario == scenario
+
     simulation.now = entry.time
     simulation.handle(entry.event)
   }
 
   simulation.outcomes()
+}
+
+pub spec fn is_within_limit(scenario: Scenario) -> Bool {
+  scenario.partners.count(partner => partner.conduct is not none) <= scenario.quorums.max_liars
+}
+
+pub spec fn is_in_scenario(scenario: Scenario, artwork: Str, revision: Revision) -> Bool {
+  revision == Revision.blank() or any errand in scenario.errands {
+    errand.task.artwork == artwork and errand.task.goal == :write(revision.history)
+  }
 }
 
 // Between an operation's client and an archive.
@@ -60,8 +94,25 @@ type Simulation {
   scheduled: Int = 0,
   now: Int = 0,
 }
+  // The cluster has the scenario's quorums, and marks just the scenario's liars.
+  claim @cluster.quorums == @scenario.quorums
+  claim @cluster.lies == @scenario.partners.map(partner => partner.conduct is not none)
+
+  // A liar is played for each of those, and every other archive follows the rules.
+  claim @liars.size == @cluster.lies.size
+  claim every at, liar in @liars { (liar is not none) == @cluster.lies[at] }
+
+  // Each operation carries out an errand.
+  claim @progress.size == @cluster.operations.size
+  claim every id, progress in @progress {
+    progress.errand < @scenario.errands.size
+      and @cluster.operations[id].task == @scenario.errands[progress.errand].task
+  }
+  claim every method { @scenario == old @scenario }
 
 fn Simulation.new(scenario: Scenario, seed: Int) -> Simulation {
+  claim result.scenario == scenario
+
   lies = scenario.partners.map(partner => partner.conduct is not none)
   var simulation = Simulation {
     scenario,
@@ -82,8 +133,9 @@ fn Simulation.schedule(edit self, time: Int, event: Event) {
 fn Simulation.handle(edit self, event: Event) {
   match event {
     :begin(errand) => {
+      operation = @cluster.begin(@scenario.errands[errand].task)
       @progress.push(Progress { errand })
-      @act(@cluster.begin(@scenario.errands[errand].task), :send)
+      @act(operation, :send)
     }
     :request_arrives(link, ticket) => if @answer(link, ticket) is some(reply) {
       @schedule(@arrival_time(link), :reply_arrives(link, reply))
