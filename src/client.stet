@@ -42,8 +42,21 @@ pub type Operation {
   // Nothing is believed unless the reports vouch for it.
   claim if @phase.believed() is some(believed) { vote.is_believable(@quorums, @reports, believed) }
 
+  // In particular, a quorum has replied, and more archives repeat it than could be lying.
+  claim if @phase.believed() is some(believed) {
+    @reports.count(report => report is not none) >= @quorums.needed()
+      and @reports.count(report => report == believed) > @quorums.max_liars
+  }
+
   // The client doesn't hold back an answer that the reports settle.
   claim if @phase is :asking | :cannot_tell { vote.decide(@quorums, @reports) is none }
+
+  // Once the vote settles, a reader has its answer, and a writer goes on if there's a higher
+  // number.
+  claim if @phase.believed() is some(believed) {
+    (@phase is :answered(_)) == (@task.goal is :read)
+      and if @phase is :out_of_numbers(_) { believed.stamp.number == Int.max_value() }
+  }
 
   // A draft has the researcher's history, and the number after the believed one.
   claim if @phase.draft() is some(draft) {
@@ -52,8 +65,8 @@ pub type Operation {
       and draft.revision.stamp.write == @id
   }
 
-  // A write is complete only once a quorum has confirmed it.
-  claim if @phase is :written(_) { @confirmed.count(has => has) >= @quorums.needed() }
+  // A write is complete just when a quorum has confirmed it.
+  claim (@phase is :written(_)) == (@confirmed.count(has => has) >= @quorums.needed())
 
   // A vote that has settled is closed, and a draft keeps its number.
   claim every method {
@@ -108,24 +121,27 @@ pub fn Operation.request(self) -> Request? {
   }
 }
 
+// While it's wanted, a reply is recorded as it came, under its sender's name alone.
+pub spec fn is_recorded(before: Operation, after: Operation, archive: Size, reply: Reply) -> Bool {
+  archive < before.quorums.archives
+    and after.reports
+      == if before.phase is :asking and reply is :report(reported) {
+        before.reports.with_item_at(archive, reported)
+      } else {
+        before.reports
+      }
+    and after.confirmed
+      == if before.phase is :storing(_) and reply is :stored {
+        before.confirmed.with_item_at(archive, true)
+      } else {
+        before.confirmed
+      }
+}
+
 // A reply to an earlier round counts too, since it was made after this operation began.
 pub fn Operation.receive(edit self, archive: Size, take reply: Reply) -> Action {
   require archive < @quorums.archives
-
-  // While it's wanted, a reply is recorded as it came, under its sender's name alone.
-  claim @reports
-    == if old @phase is :asking and old reply is :report(reported) {
-      (old @reports).with_item_at(archive, reported)
-    } else {
-      old @reports
-    }
-
-  claim @confirmed
-    == if old @phase is :storing(_) and old reply is :stored {
-      (old @confirmed).with_item_at(archive, true)
-    } else {
-      old @confirmed
-    }
+  claim is_recorded(old self, self, archive, old reply)
 
   match take reply {
     :report(reported) => {
@@ -148,6 +164,8 @@ pub fn Operation.receive(edit self, archive: Size, take reply: Reply) -> Action 
 
 // The replies haven't sufficed, so the client tries again or gives up.
 pub fn Operation.time_out(edit self) -> Action {
+  claim @reports == old @reports and @confirmed == old @confirmed
+
   given_up: Phase = match @phase {
     :asking => :cannot_tell
     :storing(draft) => :unconfirmed(draft)

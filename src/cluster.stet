@@ -23,10 +23,10 @@ pub type Cluster {
   pub readonly quorums: Quorums,
   pub readonly lies: List<Bool>,
   pub readonly operations: List<Operation>,  // An operation's id is its position.
+  pub readonly requests: Map<Ticket, Envelope<Request>>,
+  pub readonly replies: Map<Ticket, Envelope<Reply>>,
   max_rounds: Rounds,
   archives: List<Archive>,  // A liar's is never used.
-  requests: Map<Ticket, Envelope<Request>>,
-  replies: Map<Ticket, Envelope<Reply>>,
   next_ticket: Ticket,
 
   // No node sees these two. They're what the answers are judged against.
@@ -36,6 +36,10 @@ pub type Cluster {
   claim @lies.size == @quorums.archives and @archives.size == @quorums.archives
   claim @preceding.size == @operations.size
   claim every id, operation in @operations { operation.id == id and operation.quorums == @quorums }
+
+  // Each message has a ticket of its own, so sending one never replaces another.
+  claim every ticket, _ in @requests { ticket <= @next_ticket }
+  claim every ticket, _ in @replies { ticket <= @next_ticket }
 
   // Only what a client has drafted is sent to be stored, or kept by an honest archive.
   claim every _, request in @requests {
@@ -157,10 +161,37 @@ spec fn covers(newest: Completed?, stamp: Stamp) -> Bool {
   newest is some(completed) and not completed.revision.stamp.is_before(stamp)
 }
 
+// The network has this new message, and all of those that it had before.
+pub spec fn is_added<T: Equal + Copy>(
+  before: Map<Ticket, Envelope<T>>,
+  after: Map<Ticket, Envelope<T>>,
+  ticket: Ticket,
+) -> Bool {
+  not before.has(ticket) and after.has(ticket) and differ_only_at(before, after, ticket)
+}
+
+// The network has lost this message, and no other.
+pub spec fn is_removed<T: Equal + Copy>(
+  before: Map<Ticket, Envelope<T>>,
+  after: Map<Ticket, Envelope<T>>,
+  ticket: Ticket,
+) -> Bool {
+  is_added(after, before, ticket)
+}
+
+pub spec fn differ_only_at<T: Equal + Copy>(
+  before: Map<Ticket, Envelope<T>>,
+  after: Map<Ticket, Envelope<T>>,
+  ticket: Ticket,
+) -> Bool {
+  every other: Ticket { other == ticket or after.get(other) == before.get(other) }
+}
+
 // `lies` may mark more liars than `quorums` allows for.
 pub fn Cluster.new(quorums: Quorums, take lies: List<Bool>, max_rounds: Rounds) -> Cluster {
   require lies.size == quorums.archives
   claim result.quorums == quorums and result.lies == old lies and result.operations.is_empty()
+  claim result.requests.is_empty() and result.replies.is_empty()
 
   Cluster {
     quorums,
@@ -179,7 +210,9 @@ pub fn Cluster.new(quorums: Quorums, take lies: List<Bool>, max_rounds: Rounds) 
 // Begins a read or a write, and returns its id.
 pub fn Cluster.begin(edit self, take task: Task) -> Size {
   claim result == old @operations.size and @operations.size == result + 1
-  claim @operations[result].task == old task
+  claim @operations[result].task == old task and @operations[result].phase is :asking
+  claim (old @operations).is_prefix_of(@operations)
+  claim identical(@requests, old @requests) and identical(@replies, old @replies)
 
   // It will be judged against every write of this artwork that has completed by now.
   claim every earlier in old @operations {
@@ -197,6 +230,12 @@ pub fn Cluster.begin(edit self, take task: Task) -> Size {
 pub fn Cluster.send_request(edit self, operation: Size, archive: Size) -> Ticket {
   require operation < @operations.size, archive < @lies.size
 
+  // What the client wants is sent to that archive.
+  claim is_added(old @requests, @requests, result)
+  claim @requests[result].operation == operation and @requests[result].archive == archive
+  claim @requests[result].body == @operations[operation].request()
+  claim identical(@replies, old @replies) and @operations == old @operations
+
   body = @operations[operation].request() else panic("a finished operation has nothing to send")
   @next_ticket += 1
   @requests[@next_ticket] = Envelope { operation, archive, body }
@@ -205,6 +244,11 @@ pub fn Cluster.send_request(edit self, operation: Size, archive: Size) -> Ticket
 
 // A request reaches an honest archive. Returns the ticket of its reply.
 pub fn Cluster.serve(edit self, ticket: Ticket) -> Ticket {
+  // Its reply is sent on under its own name, to the client that asked.
+  claim is_removed(old @requests, @requests, ticket) and is_added(old @replies, @replies, result)
+  claim is_honest_reply(old self, (old @requests)[ticket], @replies[result])
+  claim @operations == old @operations
+
   Envelope { operation, archive, body } = @intercept(ticket)
   reply = @archives[archive].handle(body)
   @next_ticket += 1
@@ -212,14 +256,35 @@ pub fn Cluster.serve(edit self, ticket: Ticket) -> Ticket {
   @next_ticket
 }
 
+spec fn is_honest_reply(
+  cluster: Cluster,
+  request: Envelope<Request>,
+  reply: Envelope<Reply>,
+) -> Bool {
+  reply.operation == request.operation
+    and reply.archive == request.archive
+    and cluster.archives.get(request.archive) is some(archive)
+    and match request.body {
+      :ask(artwork) => reply.body == :report(archive.current(artwork))
+      :store(_, _) => reply.body == :stored
+    }
+}
+
 // Takes a request off the network, as a liar does.
 pub fn Cluster.intercept(edit self, ticket: Ticket) -> Envelope<Request> {
+  claim is_removed(old @requests, @requests, ticket) and result == (old @requests)[ticket]
+  claim identical(@replies, old @replies) and @operations == old @operations
+
   @requests.swap_remove(ticket) else panic("no such request is on its way")
 }
 
 // A liar can send any client anything, at any time.
 pub fn Cluster.send_lie(edit self, take lie: Envelope<Reply>) -> Ticket {
   require lie.operation < @operations.size, lie.archive < @lies.size, @lies[lie.archive]
+
+  // It can't displace what another archive has sent.
+  claim is_added(old @replies, @replies, result) and @replies[result] == old lie
+  claim identical(@requests, old @requests) and @operations == old @operations
 
   @next_ticket += 1
   @replies[@next_ticket] = lie
@@ -228,6 +293,17 @@ pub fn Cluster.send_lie(edit self, take lie: Envelope<Reply>) -> Ticket {
 
 // A reply reaches its client.
 pub fn Cluster.deliver(edit self, ticket: Ticket) -> Action {
+  // That client records it as it was sent, and no other client is affected.
+  spec sent = (old @replies)[ticket]
+  claim client.is_recorded(
+    (old @operations)[sent.operation],
+    @operations[sent.operation],
+    sent.archive,
+    sent.body,
+  )
+  claim @operations == (old @operations).with_item_at(sent.operation, @operations[sent.operation])
+  claim is_removed(old @replies, @replies, ticket) and identical(@requests, old @requests)
+
   reply = @replies.swap_remove(ticket) else panic("no such reply is on its way")
   edit operation = @operations[reply.operation]
   action = operation.receive(reply.archive, reply.body)
@@ -241,6 +317,12 @@ pub fn Cluster.deliver(edit self, ticket: Ticket) -> Action {
 
 pub fn Cluster.time_out(edit self, operation: Size) -> Action {
   require operation < @operations.size
+
+  // A timer loses no reply, whether it has arrived or is on its way.
+  claim @operations[operation].reports == (old @operations)[operation].reports
+  claim @operations[operation].confirmed == (old @operations)[operation].confirmed
+  claim @operations == (old @operations).with_item_at(operation, @operations[operation])
+  claim identical(@requests, old @requests) and identical(@replies, old @replies)
 
   @operations[operation].time_out()
 }

@@ -111,6 +111,32 @@ pub proof fn quiet_read_is_answered(cluster: Cluster, id: Size) {
   }
 }
 
+// Silence can't hold a client up: once the honest archives' reports are in, a quiet vote has
+// settled.
+pub proof fn honest_reports_suffice(cluster: Cluster, id: Size) {
+  require is_quiet(cluster, id), marked(cluster.lies) <= cluster.quorums.max_liars
+  require every at, report in cluster.operations[id].reports {
+    cluster.lies[at] or report is not none
+  }
+
+  claim cluster.operations[id].phase.believed() == last_before(cluster, id)
+
+  outvoting.all_honest_are_heard(cluster.lies, cluster.operations[id].reports)
+  quiet_read_is_answered(cluster, id)
+}
+
+// Likewise, a write is complete once the honest archives' confirmations are in.
+pub proof fn honest_confirmations_suffice(cluster: Cluster, id: Size) {
+  require id < cluster.operations.size, marked(cluster.lies) <= cluster.quorums.max_liars
+  require every at, has_confirmed in cluster.operations[id].confirmed {
+    cluster.lies[at] or has_confirmed
+  }
+
+  claim cluster.operations[id].phase is :written(_)
+
+  outvoting.all_honest_are_marked(cluster.lies, cluster.operations[id].confirmed)
+}
+
 // The last write that had completed when an operation began.
 pub spec fn last_before(cluster: Cluster, id: Size) -> Revision {
   if cluster.preceding.get(id) is some(some(completed)) {

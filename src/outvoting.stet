@@ -74,6 +74,23 @@ pub proof fn quiet_vote_settles(
   }
 }
 
+pub proof fn all_honest_are_heard(lies: [Bool], reports: [Report]) {
+  require lies.size == reports.size,
+    every at in 0..lies.size { lies[at] or reports[at] is not none }
+  claim count_heard(reports) >= lies.size - marked(lies)
+
+  last = lies.size - 1
+  if last >= 0 { all_honest_are_heard(lies[..last], reports[..last]) }
+}
+
+pub proof fn all_honest_are_marked(lies: [Bool], marks: [Bool]) {
+  require lies.size == marks.size, every at in 0..lies.size { lies[at] or marks[at] }
+  claim marked(marks) >= lies.size - marked(lies)
+
+  last = lies.size - 1
+  if last >= 0 { all_honest_are_marked(lies[..last], marks[..last]) }
+}
+
 // No liar repeats what an honest archive reports.
 pub spec fn liars_invent(lies: [Bool], reports: [Report]) -> Bool {
   every liar in 0..min(lies.size, reports.size) {
