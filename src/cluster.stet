@@ -102,6 +102,16 @@ pub type Cluster {
     }
   }
 
+  // Nothing is judged against a write that didn't complete.
+  claim every artwork, completed in @last_completed {
+    is_complete(@operations, artwork, completed.revision)
+  }
+  claim every id, operation in @operations {
+    if @preceding[id] is some(completed) {
+      is_complete(@operations[..id], operation.task.artwork, completed.revision)
+    }
+  }
+
   // No completed write is left out of the judging.
   claim every operation in @operations {
     if operation.phase is :written(draft) {
@@ -155,6 +165,14 @@ spec fn is_held(
         not archive.current(artwork).stamp.is_before(write.revision.stamp)
       }
     }
+}
+
+// Its writer has been told that this revision of this artwork is written.
+spec fn is_complete(operations: [Operation], artwork: Str, revision: Revision) -> Bool {
+  operations.get(revision.stamp.write) is some(writer)
+    and writer.task.artwork == artwork
+    and writer.phase is :written(draft)
+    and draft.revision == revision
 }
 
 spec fn covers(newest: Completed?, stamp: Stamp) -> Bool {
@@ -219,6 +237,11 @@ pub fn Cluster.begin(edit self, take task: Task) -> Size {
     if earlier.task.artwork == (old task).artwork and earlier.phase is :written(draft) {
       covers(@preceding[result], draft.revision.stamp)
     }
+  }
+
+  // It won't be judged against one that completes later.
+  claim if @preceding[result] is some(completed) {
+    is_complete(old @operations, (old task).artwork, completed.revision)
   }
 
   id = @operations.size
@@ -350,6 +373,25 @@ pub fn Cluster.deception(self, operation: Size) -> Deception? {
     was_written(@operations, @operations[operation].task.artwork, believed) and every stamp: Stamp {
       if covers(@preceding[operation], stamp) { not believed.stamp.is_before(stamp) }
     }
+  }
+
+  // With any number of liars, there's no false alarm. A forgery is reported just when no client
+  // drafted the believed revision for this artwork.
+  spec judged = @operations[operation]
+  claim (result == :never_written)
+    == (judged.phase.believed() is some(believed)
+      and believed != Revision.blank()
+      and every writer in @operations {
+        if writer.task.artwork == judged.task.artwork and writer.phase.draft() is some(draft) {
+          draft.revision != believed
+        }
+      })
+
+  claim if result == :outdated {
+    judged.phase.believed() is some(believed)
+      and @preceding[operation] is some(completed)
+      and is_complete(@operations, judged.task.artwork, completed.revision)
+      and believed.stamp.is_before(completed.revision.stamp)
   }
 
   believed = try @operations[operation].phase.believed()
