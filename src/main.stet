@@ -1,6 +1,8 @@
 // archives [FILE] [--seed N]
 //
 // Runs the scenario in the named file, or on standard input, and prints every answer.
+must only panic explicitly
+
 import cli
 import io
 import system
@@ -42,6 +44,8 @@ fn main() -> u8 {
 }
 
 fn print_report(parsed: Scenario, outcomes: [Outcome]) {
+  proved require every outcome in outcomes { outcome.operation.quorums == parsed.quorums }
+
   io.with_stdout(print => {
     print(report.describe_setup(parsed))
     for outcome in outcomes {

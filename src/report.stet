@@ -34,6 +34,8 @@ fn describe_conduct(conduct: Conduct) -> Text {
 }
 
 pub fn describe_outcome(partners: [Partner], outcome: Outcome) -> Text {
+  require partners.size == outcome.operation.quorums.archives
+
   errand = outcome.errand
   operation = outcome.operation
   verb = if errand.task.goal is :read { "reads" } else { "writes" }
@@ -66,6 +68,8 @@ table explain(deception: Deception) -> Str {
 
 // Every archive is named once. Those that said the same thing share a row.
 fn describe_vote(partners: [Partner], reports: [Report], believed: Revision?) -> Text {
+  require partners.size == reports.size
+
   var supporters = List<Text>(), unheard = List<Text>(), others = Map<Revision, List<Text>>()
   for at, report in reports {
     name = partners[at].name
@@ -98,6 +102,8 @@ fn describe_vote(partners: [Partner], reports: [Report], believed: Revision?) ->
 }
 
 fn describe_storing(partners: [Partner], outcome: Outcome) -> Text {
+  require partners.size == outcome.operation.quorums.archives
+
   operation = outcome.operation
   draft = operation.phase.draft() else {
     is_last = operation.phase is :out_of_numbers(_)

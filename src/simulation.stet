@@ -110,6 +110,18 @@ type Simulation {
   }
   claim every method { @scenario == old @scenario }
 
+  claim every entry in @agenda.items() { is_known(@scenario, @progress.size, entry.event) }
+
+// The errand, the operation and the archive that an event names all exist.
+spec fn is_known(scenario: Scenario, operations: Int, event: Event) -> Bool {
+  match event {
+    :begin(errand) => errand < scenario.errands.size
+    :request_arrives(link, _) | :reply_arrives(link, _) =>
+      link.operation < operations and link.archive < scenario.partners.size
+    :timer(operation) => operation < operations
+  }
+}
+
 fn Simulation.new(scenario: Scenario, seed: Int) -> Simulation {
   claim result.scenario == scenario
 
@@ -126,11 +138,15 @@ fn Simulation.new(scenario: Scenario, seed: Int) -> Simulation {
 }
 
 fn Simulation.schedule(edit self, time: Int, event: Event) {
+  proved require is_known(@scenario, @progress.size, event)
+
   @scheduled += 1
   @agenda.push(Entry { time, order: @scheduled, event }, comes_first)
 }
 
 fn Simulation.handle(edit self, event: Event) {
+  proved require is_known(@scenario, @progress.size, event)
+
   match event {
     :begin(errand) => {
       operation = @cluster.begin(@scenario.errands[errand].task)
@@ -147,12 +163,16 @@ fn Simulation.handle(edit self, event: Event) {
 
 // An archive handles a request. Returns the ticket of its reply, if it makes one.
 fn Simulation.answer(edit self, link: Link, ticket: Ticket) -> Ticket? {
+  proved require link.operation < @progress.size, link.archive < @liars.size
+
   edit liar = @liars[link.archive] else return @cluster.serve(ticket)
   body = try liar.handle(@cluster.intercept(ticket).body, edit @rng)
   @cluster.send_lie(Envelope { operation: link.operation, archive: link.archive, body })
 }
 
 fn Simulation.time_out(edit self, operation: Size) {
+  proved require operation < @progress.size
+
   action = @cluster.time_out(operation)
   if action == :send {
     reason = reason_to_retry(@cluster.operations[operation])
@@ -172,6 +192,8 @@ fn reason_to_retry(operation: Operation) -> Reason {
 }
 
 fn Simulation.act(edit self, operation: Size, action: Action) {
+  proved require operation < @progress.size
+
   match action {
     :wait => {}
     :send => {
@@ -181,7 +203,7 @@ fn Simulation.act(edit self, operation: Size, action: Action) {
         @schedule(@arrival_time(link), :request_arrives(link, ticket))
       }
 
-      deadline = @now + @scenario.timeout
+      deadline = later(@now, @scenario.timeout)
       @progress[operation].deadline = deadline
       @schedule(deadline, :timer(operation))
     }
@@ -193,9 +215,16 @@ fn Simulation.act(edit self, operation: Size, action: Action) {
 }
 
 fn Simulation.arrival_time(edit self, link: Link) -> Int {
+  proved require link.operation < @progress.size, link.archive < @liars.size
+
   errand = @scenario.errands[@progress[link.operation].errand]
   delay = @scenario.delay_between(errand.researcher, @scenario.partners[link.archive].name)
-  @now + @rng.between(delay.low, delay.high)
+  later(@now, @rng.between(delay.low, delay.high))
+}
+
+// A step is under 2^32 ms, so the clock only runs out after some two billion rounds.
+fn later(time: Int, wait: Int) -> Int {
+  time.checked_add(wait) else panic("the simulated clock has run out")
 }
 
 fn Simulation.outcomes(self) -> List<Outcome> {
