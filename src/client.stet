@@ -26,6 +26,15 @@ pub type Phase =
 // What the client does next. To send is to send `request` to every archive, and restart the timer.
 pub type Action = wait | send | finish
 
+// The action tells the client's driver just what has become of the operation.
+pub spec fn is_told(before: Operation, after: Operation, action: Action) -> Bool {
+  match action {
+    :wait => after.request() == before.request()
+    :send => after.request() is not none
+    :finish => before.request() is not none and after.request() is none
+  }
+}
+
 // One read or write. Its id must differ from that of every other write.
 pub type Operation {
   pub readonly id: Size,
@@ -142,6 +151,7 @@ pub spec fn is_recorded(before: Operation, after: Operation, archive: Size, repl
 pub fn Operation.receive(edit self, archive: Size, take reply: Reply) -> Action {
   require archive < @quorums.archives
   claim is_recorded(old self, self, archive, old reply)
+  claim is_told(old self, self, result)
 
   match take reply {
     :report(reported) => {
@@ -165,6 +175,10 @@ pub fn Operation.receive(edit self, archive: Size, take reply: Reply) -> Action 
 // The replies haven't sufficed, so the client tries again or gives up.
 pub fn Operation.time_out(edit self) -> Action {
   claim @reports == old @reports and @confirmed == old @confirmed
+  claim is_told(old self, self, result) and (result == :wait) == ((old self).request() is none)
+
+  // It only gives up after its last round.
+  claim if result == :finish { old @round >= @max_rounds }
 
   given_up: Phase = match @phase {
     :asking => :cannot_tell

@@ -6,6 +6,7 @@ import ./messages { Reply, Request }
 import ./outvoting { marked }
 import ./quorum { Quorums }
 import ./revision { Revision, Stamp }
+import ./tally
 import ./vote
 
 part guarantees
@@ -252,6 +253,7 @@ pub fn Cluster.begin(edit self, take task: Task) -> Size {
 
 pub fn Cluster.send_request(edit self, operation: Size, archive: Size) -> Ticket {
   require operation < @operations.size, archive < @lies.size
+  proved require @operations[operation].request() is not none
 
   // What the client wants is sent to that archive.
   claim is_added(old @requests, @requests, result)
@@ -260,13 +262,15 @@ pub fn Cluster.send_request(edit self, operation: Size, archive: Size) -> Ticket
   claim identical(@replies, old @replies) and @operations == old @operations
 
   body = @operations[operation].request() else panic("a finished operation has nothing to send")
-  @next_ticket += 1
+  @next_ticket = tally.add(@next_ticket, 1)
   @requests[@next_ticket] = Envelope { operation, archive, body }
   @next_ticket
 }
 
 // A request reaches an honest archive. Returns the ticket of its reply.
 pub fn Cluster.serve(edit self, ticket: Ticket) -> Ticket {
+  proved require @requests.has(ticket)
+
   // Its reply is sent on under its own name, to the client that asked.
   claim is_removed(old @requests, @requests, ticket) and is_added(old @replies, @replies, result)
   claim is_honest_reply(old self, (old @requests)[ticket], @replies[result])
@@ -274,7 +278,7 @@ pub fn Cluster.serve(edit self, ticket: Ticket) -> Ticket {
 
   Envelope { operation, archive, body } = @intercept(ticket)
   reply = @archives[archive].handle(body)
-  @next_ticket += 1
+  @next_ticket = tally.add(@next_ticket, 1)
   @replies[@next_ticket] = Envelope { operation, archive, body: reply }
   @next_ticket
 }
@@ -295,6 +299,7 @@ spec fn is_honest_reply(
 
 // Takes a request off the network, as a liar does.
 pub fn Cluster.intercept(edit self, ticket: Ticket) -> Envelope<Request> {
+  proved require @requests.has(ticket)
   claim is_removed(old @requests, @requests, ticket) and result == (old @requests)[ticket]
   claim identical(@replies, old @replies) and @operations == old @operations
 
@@ -309,13 +314,15 @@ pub fn Cluster.send_lie(edit self, take lie: Envelope<Reply>) -> Ticket {
   claim is_added(old @replies, @replies, result) and @replies[result] == old lie
   claim identical(@requests, old @requests) and @operations == old @operations
 
-  @next_ticket += 1
+  @next_ticket = tally.add(@next_ticket, 1)
   @replies[@next_ticket] = lie
   @next_ticket
 }
 
 // A reply reaches its client.
 pub fn Cluster.deliver(edit self, ticket: Ticket) -> Action {
+  proved require @replies.has(ticket)
+
   // That client records it as it was sent, and no other client is affected.
   spec sent = (old @replies)[ticket]
   claim client.is_recorded(
@@ -324,6 +331,7 @@ pub fn Cluster.deliver(edit self, ticket: Ticket) -> Action {
     sent.archive,
     sent.body,
   )
+  claim client.is_told((old @operations)[sent.operation], @operations[sent.operation], result)
   claim @operations == (old @operations).with_item_at(sent.operation, @operations[sent.operation])
   claim is_removed(old @replies, @replies, ticket) and identical(@requests, old @requests)
 
@@ -344,6 +352,8 @@ pub fn Cluster.time_out(edit self, operation: Size) -> Action {
   // A timer loses no reply, whether it has arrived or is on its way.
   claim @operations[operation].reports == (old @operations)[operation].reports
   claim @operations[operation].confirmed == (old @operations)[operation].confirmed
+  claim client.is_told((old @operations)[operation], @operations[operation], result)
+  claim (result == :wait) == ((old @operations)[operation].request() is none)
   claim @operations == (old @operations).with_item_at(operation, @operations[operation])
   claim identical(@requests, old @requests) and identical(@replies, old @replies)
 

@@ -10,6 +10,7 @@ import ./parser
 import ./report
 import ./scenario { Scenario }
 import ./simulation { Outcome }
+import ./tally
 
 // Simulates researchers who read and write ownership histories at archives that may lie.
 data Options {
@@ -24,6 +25,8 @@ const exit_bad_scenario: u8 = 2
 const exit_output_lost: u8 = 3
 
 fn main() -> u8 {
+  claim never panics except [tally.add]
+
   options = cli.read<Options>("archives") catch e { return cli.report(e) }
   input = io.reader_or_stdin(options.file?.path()).read_all() catch e {
     return complain(exit_bad_scenario, "{e}")

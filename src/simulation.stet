@@ -5,7 +5,10 @@ import ./cluster { Cluster, Deception, Envelope, Ticket }
 import ./liar { Liar }
 import ./revision { Revision }
 import ./scenario { Errand, Scenario }
+import ./tally
 import ./vote
+
+part bookkeeping
 
 // A time when a client had to send its request again, and what it had to show by then.
 pub data Retry { time: Int, reason: Reason }
@@ -22,6 +25,10 @@ pub data Outcome {
 
 // Runs until every message has arrived. The outcomes are in the order that they began.
 pub fn run(scenario: Scenario, seed: Int) -> List<Outcome> {
+  // There are as many outcomes as errands, and no client is left waiting.
+  claim result.size == scenario.errands.size
+  claim every outcome in result { outcome.operation.request() is none }
+
   // Each outcome is that of one of the scenario's errands, under the scenario's quorums.
   claim every outcome in result {
     scenario.errands.has(outcome.errand)
@@ -46,6 +53,8 @@ pub fn run(scenario: Scenario, seed: Int) -> List<Outcome> {
   var simulation = Simulation(scenario, seed)
   while simulation.agenda.pop(comes_first) is some(entry) {
     invariant simulation.scenario == scenario
+    invariant every id in 0..simulation.progress.size { is_tended(simulation, id) }
+    invariant count_errands(simulation) == scenario.errands.size
 
     simulation.now = entry.time
     simulation.handle(entry.event)
@@ -112,18 +121,18 @@ type Simulation {
 
   claim every entry in @agenda.items() { is_known(@scenario, @progress.size, entry.event) }
 
-// The errand, the operation and the archive that an event names all exist.
-spec fn is_known(scenario: Scenario, operations: Int, event: Event) -> Bool {
-  match event {
-    :begin(errand) => errand < scenario.errands.size
-    :request_arrives(link, _) | :reply_arrives(link, _) =>
-      link.operation < operations and link.archive < scenario.partners.size
-    :timer(operation) => operation < operations
+  // A message only arrives if it's on its way, and then just once.
+  claim every ticket: Ticket {
+    request_arrivals(@agenda.items(), ticket) <= if @cluster.requests.has(ticket) { 1 } else { 0 }
   }
-}
+  claim every ticket: Ticket {
+    reply_arrivals(@agenda.items(), ticket) <= if @cluster.replies.has(ticket) { 1 } else { 0 }
+  }
+  claim every entry in @agenda.items() { is_addressed(@cluster, entry.event) }
 
 fn Simulation.new(scenario: Scenario, seed: Int) -> Simulation {
-  claim result.scenario == scenario
+  claim result.scenario == scenario and result.progress.is_empty()
+  claim count_errands(result) == scenario.errands.size
 
   lies = scenario.partners.map(partner => partner.conduct is not none)
   var simulation = Simulation {
@@ -133,19 +142,37 @@ fn Simulation.new(scenario: Scenario, seed: Int) -> Simulation {
     rng: random.new(seed),
   }
 
-  for at, errand in scenario.errands { simulation.schedule(errand.start, :begin(at)) }
+  for at, errand in scenario.errands {
+    invariant errands_to_begin(simulation.agenda.items()) == at
+
+    simulation.schedule(errand.start, :begin(at))
+  }
+
   simulation
 }
 
 fn Simulation.schedule(edit self, time: Int, event: Event) {
-  proved require is_known(@scenario, @progress.size, event)
+  proved require is_pending(self, event)
+  claim is_permutation(
+    @agenda.items(),
+    old @agenda.items() + [Entry { time, order: @scheduled, event }],
+  )
 
-  @scheduled += 1
+  @scheduled = tally.add(@scheduled, 1)
   @agenda.push(Entry { time, order: @scheduled, event }, comes_first)
 }
 
 fn Simulation.handle(edit self, event: Event) {
-  proved require is_known(@scenario, @progress.size, event)
+  proved require is_pending(self, event)
+  proved require every id in 0..@progress.size {
+    is_tended(self, id)
+      or (event == :timer(id)
+        and @progress[id].deadline == @now
+        and @cluster.operations[id].request() is not none)
+  }
+
+  claim every id in 0..@progress.size { is_tended(self, id) }
+  claim count_errands(self) == count_errands(old self) + if event is :begin(_) { 1 } else { 0 }
 
   match event {
     :begin(errand) => {
@@ -163,7 +190,7 @@ fn Simulation.handle(edit self, event: Event) {
 
 // An archive handles a request. Returns the ticket of its reply, if it makes one.
 fn Simulation.answer(edit self, link: Link, ticket: Ticket) -> Ticket? {
-  proved require link.operation < @progress.size, link.archive < @liars.size
+  proved require is_pending(self, :request_arrives(link, ticket))
 
   edit liar = @liars[link.archive] else return @cluster.serve(ticket)
   body = try liar.handle(@cluster.intercept(ticket).body, edit @rng)
@@ -172,6 +199,8 @@ fn Simulation.answer(edit self, link: Link, ticket: Ticket) -> Ticket? {
 
 fn Simulation.time_out(edit self, operation: Size) {
   proved require operation < @progress.size
+  proved require is_tended(self, operation) or @cluster.operations[operation].request() is not none
+  claim is_tended(self, operation) and keeps_others(old self, self, operation)
 
   action = @cluster.time_out(operation)
   if action == :send {
@@ -193,17 +222,27 @@ fn reason_to_retry(operation: Operation) -> Reason {
 
 fn Simulation.act(edit self, operation: Size, action: Action) {
   proved require operation < @progress.size
+  proved require match action {
+    :wait => is_tended(self, operation)
+    :send => @cluster.operations[operation].request() is not none
+    :finish => @cluster.operations[operation].request() is none
+  }
+
+  claim is_tended(self, operation) and keeps_others(old self, self, operation)
 
   match action {
     :wait => {}
     :send => {
       for archive in 0..@scenario.partners.size {
+        invariant @cluster.operations == old @cluster.operations
+        invariant keeps_others(old self, self, operation)
+
         link = Link { operation, archive }
         ticket = @cluster.send_request(operation, archive)
         @schedule(@arrival_time(link), :request_arrives(link, ticket))
       }
 
-      deadline = later(@now, @scenario.timeout)
+      deadline = tally.add(@now, @scenario.timeout)
       @progress[operation].deadline = deadline
       @schedule(deadline, :timer(operation))
     }
@@ -219,15 +258,13 @@ fn Simulation.arrival_time(edit self, link: Link) -> Int {
 
   errand = @scenario.errands[@progress[link.operation].errand]
   delay = @scenario.delay_between(errand.researcher, @scenario.partners[link.archive].name)
-  later(@now, @rng.between(delay.low, delay.high))
-}
-
-// A step is under 2^32 ms, so the clock only runs out after some two billion rounds.
-fn later(time: Int, wait: Int) -> Int {
-  time.checked_add(wait) else panic("the simulated clock has run out")
+  tally.add(@now, u32(@rng.between(delay.low, delay.high)))
 }
 
 fn Simulation.outcomes(self) -> List<Outcome> {
+  proved require every progress in @progress { progress.end is not none }
+  claim never panics
+
   List.filled_by(@progress.size, id => Outcome {
     errand: @scenario.errands[@progress[id].errand],
     operation: @cluster.operations[id],
