@@ -19,8 +19,8 @@ The first run ends with a read that overlaps a write, while Basel inflates its n
 
 A dissenter may just be behind. The same scenario and seed always give the same run. The exit code is
 1 if a client was deceived, which takes more liars than stated (see examples/too-many.txt), 2 if the
-scenario or the options can't be used, and 3 if output was lost. Otherwise it's 0, even for "cannot
-tell".
+scenario or the options can't be used, and 3 if output was lost, as on a full disk. A pipe that's
+closed early, as by `| head`, ends it quietly with 141. Otherwise it's 0, even for "cannot tell".
 
 ## How it works
 Tolerating *f* liars takes *n* ≥ 4*f* + 1 archives. A quorum is (*n* + 2*f* + 1) / 2 of them, rounded up.

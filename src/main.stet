@@ -27,6 +27,11 @@ const exit_output_lost: u8 = 3
 fn main() -> u8 {
   claim never panics except [tally.add]
 
+  // A scenario that keeps to its stated number of liars never ends with this code.
+  claim if result == exit_deceived {
+    any parser.parse(_) returned given { not simulation.is_within_limit(given) }
+  }
+
   options = cli.read<Options>("archives") catch e { return cli.report(e) }
   input = io.reader_or_stdin(options.file?.path()).read_all() catch e {
     return complain(exit_bad_scenario, "{e}")

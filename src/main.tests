@@ -1,5 +1,5 @@
 // These tests run the real main on a simulated machine.
-import server/scenarios { CommandResult, run_command, write_file }
+import server/scenarios { CommandResult, run_command, start_command, write_file }
 
 const forger: Str = embed "../examples/forger.txt"
 const overlap: Str = embed "../examples/overlap.txt"
@@ -95,5 +95,31 @@ test "a scenario that can't be used gives the exit code 2" with scenarios {
     write_file("latin", [u8(0xe9)])
     expect run_command("latin")
       == CommandResult { exit_code: 2, stderr: "archives: the scenario isn't UTF-8\n" }
+  })
+}
+
+test "an option that can't be used gives the exit code 2" with scenarios {
+  with_tool(() => {
+    ran = run_command(each("forger --seed x", "forger --liars 2", "forger busy"))
+    expect ran.exit_code == 2 and ran.stdout.is_empty() and not ran.stderr.is_empty()
+  })
+}
+
+test "a mistake that isn't in one line is reported without a line" with scenarios {
+  with_tool(() => {
+    expect run_command("", input: "archives A")
+      == CommandResult { exit_code: 2, stderr: "archives: there's no tolerate line\n" }
+  })
+}
+
+// test/exit_codes.sh has the output that's lost in other ways, which gives the exit code 3.
+test "a reader that closes the pipe ends the command quietly, with 141" with scenarios {
+  with_tool(() => {
+    tool = start_command("")
+    tool.close_output()
+    tool.type_text(each(forger, too_many))
+    tool.close_input()
+    expect tool.wait_for_exit(1s) == 141
+    expect tool.stderr() == ""
   })
 }
