@@ -1,4 +1,5 @@
 import ./client { Goal, Task }
+import ./drawn { Lying }
 import ./liar { Conduct }
 import ./quorum { Quorums }
 import ./scenario { Delay, DelayRule, Partner }
@@ -63,55 +64,6 @@ test "an overlapping write forces a reader to read again" {
 // The tests below judge random scenarios by their times and histories alone, and don't rely on the
 // cluster's own judging.
 
-// Up to 3 liars among up to 15 archives. Each write has a history of its own, which is its
-// position.
-fn random_scenario(seed: Int, start_of: fn(Int) -> Int) -> Scenario {
-  var rng = random.stream(seed, 1)
-  max_liars = rng.below(4)
-  archives = 4 * max_liars + 1 + rng.below(3)
-  var partners = List.filled_by(archives, at => Partner { name: "A{at}" })
-
-  // They all tell the same lies, which is the most dangerous.
-  conduct = Conduct {
-    forged_owner: if rng.chance(0.3) { "Ripley" } else { none },
-    inflated_number: if rng.chance(0.5) {
-      rng.choice([0, 2, 5, 900, Int.max_value()])
-    } else {
-      none
-    },
-    is_stale: rng.chance(0.5),
-    is_silent: rng.chance(0.2),
-    is_erratic: rng.chance(0.3),
-  }
-
-  for at in 0..max_liars { partners[at].conduct = conduct }
-  rng.shuffle(edit partners)
-
-  errands = List.filled_by(40, at => Errand {
-    start: u32(start_of(at)),
-    researcher: "R{rng.below(3)}",
-    task: Task {
-      artwork: if rng.chance(0.8) { "Harbour" } else { "Orchard" },
-      goal: if rng.chance(0.5) { :read } else { :write(["{at}"]) },
-    },
-  })
-
-  var delays: List<DelayRule> = [DelayRule { delay: Delay { low: 0, high: 30 }, parties: [] }]
-  for _ in 0..archives {
-    parties: List<Text> = ["R{rng.below(3)}", "A{rng.below(archives)}"]
-    delays.push(DelayRule { delay: Delay { low: 0, high: 200 }, parties })
-  }
-
-  Scenario {
-    partners,
-    quorums: Quorums { archives, max_liars },
-    errands,
-    delays,
-    timeout: u32(rng.between(20, 200)),
-    max_rounds: u32(rng.between(1, 6)),
-  }
-}
-
 fn expect_no_deception(outcomes: [Outcome]) {
   writes = outcomes.count(outcome => outcome.errand.task.goal is :write(_))
   for outcome in outcomes {
@@ -132,6 +84,7 @@ fn expect_no_deception(outcomes: [Outcome]) {
     }
 
     if outcome.operation.phase.draft() is some(draft) {
+      expect draft.revision.stamp.number == believed.stamp.number + 1
       expect draft.revision.stamp.number <= writes
     }
 
@@ -140,12 +93,12 @@ fn expect_no_deception(outcomes: [Outcome]) {
 }
 
 test "nobody is deceived when many researchers read and write at once" (seed: Int) {
-  scenario = random_scenario(seed, at => at * 15)
+  scenario = drawn.busy(seed, each(Lying.all))
   expect_no_deception(run(scenario, seed))
 }
 
 test "one at a time, it behaves like a single honest archive" (seed: Int) {
-  scenario = Scenario { ..random_scenario(seed, at => at * 1000), timeout: 400, max_rounds: 1 }
+  scenario = drawn.quiet(seed, each(Lying.all))
   var model = Map<Text, (Int, List<Text>)>()
   for outcome in run(scenario, seed) {
     edit record = model.get_or_insert(outcome.errand.task.artwork, (0, []))
@@ -164,16 +117,35 @@ test "one at a time, it behaves like a single honest archive" (seed: Int) {
   }
 }
 
+// The same scenario, in which each liar inflates to a number of its own, above any real one.
+fn inflated(take scenario: Scenario, lowest: Int) -> Scenario {
+  for at, edit partner in scenario.partners {
+    if edit partner.conduct is some(conduct) { conduct.inflated_number = lowest + at }
+  }
+
+  scenario
+}
+
+test "how far the liars inflate changes no answer, no number and no time" (seed: Int) {
+  scenario = drawn.busy(seed, :each_its_own)
+  slightly = run(inflated(scenario, scenario.errands.size + 1), seed)
+  wildly = run(inflated(scenario, Int.max_value() - scenario.partners.size + 1), seed)
+  for id, outcome in slightly {
+    expect outcome.operation.phase == wildly[id].operation.phase
+    expect outcome.retries == wildly[id].retries and outcome.end == wildly[id].end
+  }
+}
+
 test "once a busy spell is over, a reader gets an answer" (seed: Int) {
-  var scenario = Scenario { ..random_scenario(seed, at => at * 15), timeout: 400 }
+  var scenario = Scenario { ..drawn.busy(seed, each(Lying.all)), timeout: 400 }
   scenario.errands.push(errand(100_000, "Ben", :read))
   reader = run(scenario, seed)[40]
   expect reader.operation.phase is :answered(_) and reader.retries.is_empty()
 }
 
 test "the busy scenarios do reach the hard cases" {
-  outcomes =
-    List.filled_by(20, seed => run(random_scenario(seed, at => at * 15), seed)).flat_map(run => run)
+  lying = each(Lying.all)
+  outcomes = List.filled_by(20, seed => run(drawn.busy(seed, lying), seed)).flat_map(run => run)
   expect outcomes.any(outcome => outcome.retries.any(retry => retry.reason == :split_vote))
   expect outcomes.any(outcome => outcome.operation.phase is :cannot_tell)
   expect outcomes.any(outcome => outcome.operation.phase is :unconfirmed(_))

@@ -1,0 +1,90 @@
+// Random scenarios, for the tests of other modules.
+import random { Rng }
+import ./client { Task }
+import ./liar { Conduct }
+import ./quorum { Quorums }
+import ./scenario { Delay, DelayRule, Errand, Partner, Scenario }
+
+// Liars who agree can outvote the truth, and those who don't can split the vote.
+pub type Lying = in_unison | in_two_camps | each_its_own
+
+// Up to 15 archives that tolerate up to 3 liars. They have just that many, or with `too_many`, any
+// larger number. Each write has a history of its own, which is its position.
+fn draw(seed: Int, lying: Lying, gap: Int, too_many: Bool = false) -> Scenario {
+  var rng = random.stream(seed, 1)
+  max_liars = rng.below(4)
+  archives = 4 * max_liars + 1 + rng.below(3)
+  var partners = List.filled_by(archives, at => Partner { name: "A{at}" })
+
+  // One too many is the closest call, so it's drawn most often.
+  excess = if not too_many {
+    0
+  } else if rng.chance(0.5) {
+    1
+  } else {
+    rng.between(1, archives - max_liars)
+  }
+
+  conducts = List.filled_by(archives, _ => conduct(edit rng))
+  for at in 0..max_liars + excess {
+    partners[at].conduct = match lying {
+      :in_unison => conducts[0]
+      :in_two_camps => conducts[at % 2]
+      :each_its_own => conducts[at]
+    }
+  }
+
+  rng.shuffle(edit partners)
+
+  errands = List.filled_by(40, at => Errand {
+    start: u32(at * gap),
+    researcher: "R{rng.below(3)}",
+    task: Task {
+      artwork: if rng.chance(0.8) { "Harbour" } else { "Orchard" },
+      goal: if rng.chance(0.5) { :read } else { :write(["{at}"]) },
+    },
+  })
+
+  var delays: List<DelayRule> = [DelayRule { delay: Delay { low: 0, high: 30 }, parties: [] }]
+  for _ in 0..archives {
+    parties: List<Text> = [errands[rng.below(errands.size)].researcher, "A{rng.below(archives)}"]
+    delays.push(DelayRule { delay: Delay { low: 0, high: 200 }, parties })
+  }
+
+  Scenario {
+    partners,
+    quorums: Quorums { archives, max_liars },
+    errands,
+    delays,
+    timeout: u32(rng.between(20, 200)),
+    max_rounds: u32(rng.between(1, 6)),
+  }
+}
+
+// The reads and writes begin so close together that they overlap.
+pub fn busy(seed: Int, lying: Lying, too_many: Bool = false) -> Scenario {
+  draw(seed, lying, 15, too_many)
+}
+
+// Each read or write has time to finish in one round, before the next begins.
+pub fn quiet(seed: Int, lying: Lying) -> Scenario {
+  Scenario { ..draw(seed, lying, 1000), timeout: 400, max_rounds: 1 }
+}
+
+fn conduct(edit rng: Rng) -> Conduct {
+  Conduct {
+    forged_owner: if rng.chance(0.3) {
+      if rng.chance(0.5) { "Ripley" } else { "Keating" }
+    } else {
+      none
+    },
+    inflated_number: if rng.chance(0.5) {
+      rng.choice([0, 2, 5, 900, Int.max_value()])
+    } else {
+      none
+    },
+    is_stale: rng.chance(0.5),
+    is_silent: rng.chance(0.2),
+    is_erratic: rng.chance(0.3),
+  }
+}
