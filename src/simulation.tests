@@ -1,6 +1,8 @@
 import ./client { Goal, Task }
 import ./drawn { Lying }
 import ./liar { Conduct }
+import ./messages { Reply, Request }
+import ./model { Arrival, Sighting }
 import ./quorum { Quorums }
 import ./scenario { Delay, DelayRule, Partner }
 
@@ -151,4 +153,95 @@ test "the busy scenarios do reach the hard cases" {
   expect outcomes.any(outcome => outcome.operation.phase is :unconfirmed(_))
   expect 2 * outcomes.count(outcome => outcome.operation.phase.believed() is not none)
     > outcomes.size
+}
+
+// Steps through a run, and works out for itself what each archive has to reply: an honest one from
+// the stores that have reached it, and a liar from the conduct that the scenario gives it.
+pub fn watch(scenario: Scenario, seed: Int) -> List<Sighting> {
+  var simulation = Simulation(scenario, seed), sightings = List<Sighting>()
+  var liars = scenario.partners.map(partner => partner.conduct.map(conduct => Liar(conduct)))
+  var records = Map<(Size, Text), Revision>(), on_the_way = Map<Ticket, Reply>()
+  while simulation.agenda.pop(comes_first) is some(entry) {
+    simulation.now = entry.time
+    var made: Reply? = none
+    match entry.event {
+      :begin(at) => sightings.push(:began(scenario.errands[at]))
+      :request_arrives(link, ticket) => {
+        request = simulation.cluster.requests[ticket].body
+        if edit liars[link.archive] is some(liar) {
+          var coins = copy simulation.rng
+          made = liar.handle(request, edit coins)
+        } else {
+          made = reply_honestly(edit records, link.archive, request)
+        }
+      }
+      :reply_arrives(link, ticket) => {
+        reply = on_the_way.swap_remove(ticket) else panic("a reply arrived that no archive made")
+        Link { operation, archive } = link
+        sightings.push(:arrived(Arrival { time: entry.time, operation, archive, reply }))
+      }
+      :timer(_) => {}
+    }
+
+    simulation.handle(entry.event)
+    if made is some(reply) {
+      ticket = simulation.cluster.replies.keys().last() else panic("a reply wasn't sent on")
+      on_the_way[ticket] = reply
+    }
+
+    expect simulation.cluster.replies.size == on_the_way.size
+  }
+
+  expect on_the_way.is_empty() and simulation.cluster.requests.is_empty()
+  sightings
+}
+
+fn reply_honestly(
+  edit records: Map<(Size, Text), Revision>,
+  archive: Size,
+  request: Request,
+) -> Reply {
+  match request {
+    :ask(artwork) => :report(records.get((archive, artwork)) else Revision.blank())
+    :store(artwork, sent) => {
+      edit kept = records.get_or_insert((archive, artwork), sent)
+      if model.is_older(kept, sent) { kept = sent }
+      :stored
+    }
+  }
+}
+
+test "with any number of liars, each client acts and is judged as the model says" (seed: Int) {
+  scenario = drawn.busy(seed, each(Lying.all), too_many: each(false, true))
+  accounts = model.replay(scenario, watch(scenario, seed))
+  outcomes = run(scenario, seed)
+  expect outcomes.map(outcome => outcome.errand) == scenario.errands
+  for id, outcome in outcomes {
+    account = accounts[id]
+    phase = outcome.operation.phase
+    expect outcome.operation.reports == account.votes and outcome.end == account.end
+    expect phase.believed() == account.believed and phase.draft()?.revision == account.sent
+    expect (phase is :written(_)) == account.is_complete
+    expect outcome.deception
+      == if account.believed_a_forgery(accounts) {
+        :never_written
+      } else if account.missed_a_write() {
+        :outdated
+      } else {
+        none
+      }
+  }
+}
+
+test "too many liars do deceive in both ways, but not in every run" {
+  lying = each(Lying.all)
+  runs = List.filled_by(40, seed => run(drawn.busy(seed, lying, too_many: true), seed))
+  for deception in Deception.all {
+    expect runs.any(outcomes => outcomes.any(outcome => outcome.deception == deception))
+  }
+
+  expect runs.any(
+    outcomes => outcomes.all(outcome => outcome.deception is none)
+      and outcomes.any(outcome => outcome.operation.phase is :written(_))
+  )
 }

@@ -1,0 +1,103 @@
+// A plain model of a client, and of what deceives one. It's written from README.md, and shares no
+// logic with the code that it checks.
+import ./messages { Reply }
+import ./revision { Revision, Stamp }
+import ./scenario { Errand, Scenario }
+
+// What the clients saw of a run, in order. An operation's id is its position among those that
+// began.
+pub type Sighting = began(Errand) | arrived(Arrival)
+pub data Arrival { time: Int, operation: Size, archive: Size, reply: Reply }
+
+// What should have come of one read or write.
+pub data Account {
+  errand: Errand,
+  must_cover: List<Revision>,  // The writes of this artwork that had completed when it began.
+  votes: List<Revision?>,
+  believed: Revision? = none,
+  sent: Revision? = none,
+  confirmers: List<Size> = [],
+  is_complete: Bool = false,
+  is_finished: Bool = false,
+  end: Int,  // Until it has finished, this is when it will give up.
+}
+
+pub fn replay(scenario: Scenario, sightings: [Sighting]) -> List<Account> {
+  var accounts = List<Account>()
+  for sighting in sightings {
+    match sighting {
+      :began(errand) => {
+        must_cover = accounts
+          .filter(other => other.is_complete and other.errand.task.artwork == errand.task.artwork)
+          .filter_map(other => other.sent)
+        votes: List<Revision?> = scenario.partners.map(_ => none)
+        accounts.push(Account { errand, must_cover, votes, end: errand.start + patience(scenario) })
+      }
+      :arrived(arrival) => accounts[arrival.operation].hear(scenario, arrival)
+    }
+  }
+
+  accounts
+}
+
+fn patience(scenario: Scenario) -> Int { Int(scenario.timeout) * Int(scenario.max_rounds) }
+
+fn is_quorum(scenario: Scenario, count: Int) -> Bool {
+  2 * count >= scenario.partners.size + 2 * scenario.quorums.max_liars + 1
+}
+
+pub fn is_older(one: Revision, other: Revision) -> Bool {
+  (one.stamp.number, one.stamp.write) < (other.stamp.number, other.stamp.write)
+}
+
+fn Account.hear(edit self, scenario: Scenario, arrival: Arrival) {
+  if @is_finished or arrival.time > @end { return }
+  match arrival.reply {
+    :report(revision) => if @believed is none {
+      @votes[arrival.archive] = revision
+      believed = winner(scenario, @votes.filter_map(vote => vote)) else return
+      @believed = believed
+      if @errand.task.goal is :write(history) and believed.stamp.number < Int.max_value() {
+        stamp = Stamp { number: believed.stamp.number + 1, write: arrival.operation }
+        @sent = Revision { stamp, history }
+        @end = arrival.time + patience(scenario)
+      } else {
+        @is_finished = true
+        @end = arrival.time
+      }
+    }
+    :stored => {
+      _ = @confirmers.push_unique(arrival.archive)
+      if is_quorum(scenario, @confirmers.size) {
+        @is_complete = true
+        @is_finished = true
+        @end = arrival.time
+      }
+    }
+  }
+}
+
+fn winner(scenario: Scenario, votes: [Revision]) -> Revision? {
+  if not is_quorum(scenario, votes.size) { return none }
+  max_liars = scenario.quorums.max_liars
+  votes.first_where(
+    vote => votes.count(other => other == vote) > max_liars
+      and votes.count(other => is_older(vote, other)) <= max_liars
+  )
+}
+
+pub fn is_blank(revision: Revision) -> Bool {
+  revision.stamp.number == 0 and revision.stamp.write == 0 and revision.history.is_empty()
+}
+
+pub fn Account.believed_a_forgery(self, accounts: [Account]) -> Bool {
+  @believed is some(believed)
+    and not is_blank(believed)
+    and not accounts.any(
+      writer => writer.errand.task.artwork == @errand.task.artwork and writer.sent == believed
+    )
+}
+
+pub fn Account.missed_a_write(self) -> Bool {
+  @believed is some(believed) and @must_cover.any(completed => is_older(believed, completed))
+}
