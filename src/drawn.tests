@@ -88,3 +88,40 @@ fn conduct(edit rng: Rng) -> Conduct {
     is_erratic: rng.chance(0.3),
   }
 }
+
+// The scenario as a user would write it.
+pub fn as_text(scenario: Scenario) -> Text {
+  var text = "archives {scenario.partners.map(partner => partner.name).join(" ")}\n"
+  text += "tolerate {scenario.quorums.max_liars}\n"
+  text += "timeout {scenario.timeout}\nrounds {scenario.max_rounds}\n"
+  for partner in scenario.partners {
+    if partner.conduct is some(lies) {
+      for lie in lies_as_text(lies) { text += "liar {partner.name} {lie}\n" }
+    }
+  }
+
+  for rule in scenario.delays {
+    text += "delay {rule.delay.low}..{rule.delay.high} {rule.parties.join(" ")}\n"
+  }
+
+  for errand in scenario.errands {
+    text += "at {errand.start} {errand.researcher} " + match errand.task.goal {
+      :read => "reads {errand.task.artwork}\n"
+      :write(history) => "writes {errand.task.artwork} = {history.join(" > ")}\n"
+    }
+  }
+
+  text
+}
+
+fn lies_as_text(lies: Conduct) -> List<Text> {
+  var told = List<Text>()
+  if lies.forged_owner is some(owner) { told.push("forges {owner}") }
+  if lies.inflated_number is some(number) { told.push("inflates {number}") }
+  if lies.is_stale { told.push("stale") }
+  if lies.is_silent { told.push("silent") }
+
+  // A liar needs a line, and this one changes nothing if it has no lie to tell.
+  if lies.is_erratic or told.is_empty() { told.push("erratic") }
+  told
+}

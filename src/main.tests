@@ -1,5 +1,8 @@
 // These tests run the real main on a simulated machine.
 import server/scenarios { CommandResult, run_command, start_command, write_file }
+import ./drawn { Lying }
+import ./model { Account }
+import ./revision { Revision }
 
 const forger: Str = embed "../examples/forger.txt"
 const overlap: Str = embed "../examples/overlap.txt"
@@ -121,5 +124,124 @@ test "a reader that closes the pipe ends the command quietly, with 141" with sce
     tool.close_input()
     expect tool.wait_for_exit(1s) == 141
     expect tool.stderr() == ""
+  })
+}
+
+// The tests below read the output as a user would, and compare it with what the archives sent.
+
+data Row { label: Text, content: Text }
+
+fn rows_of(block: Str) -> List<Row> {
+  block.lines()[1..].map(line => Row { label: line[..14].trim(), content: line[14..] })
+}
+
+fn contents(rows: [Row], labels: [Str]) -> List<Text> {
+  rows.filter(row => labels.has(row.label)).map(row => row.content)
+}
+
+fn in_words(revision: Revision) -> Text {
+  if model.is_blank(revision) { return "no record" }
+  owners: Text = if revision.history.is_empty() {
+    "no owners"
+  } else {
+    revision.history.join(" > ")
+  }
+
+  "revision {revision.stamp.number}: {owners}"
+}
+
+// A line for each time that an archive is named in the vote, such as "A2 dissenters no record".
+fn votes_shown(rows: [Row]) -> List<Text> {
+  var votes = List<Text>()
+  for row in rows {
+    if row.label is "supporters" | "dissenters" | "heard from" | "not heard"
+        and row.content != "none" {
+      (names, said) = row.content.cut_text(", with ")
+      for name in names.split_text(", ") { votes.push("{name} {row.label} {said else ""}") }
+    }
+  }
+
+  votes.sorted()
+}
+
+fn vote_sent(name: Str, vote: Revision?, believed: Revision?) -> Text {
+  said = vote else return "{name} not heard "
+  answer = believed else return "{name} heard from {in_words(said)}"
+  if said == answer { return "{name} supporters " }
+  is_rival = said.stamp.number == answer.stamp.number and said.stamp.write != answer.stamp.write
+  "{name} dissenters {if is_rival { "a rival " } else { "" }}{in_words(said)}"
+}
+
+fn expect_shown(block: Str, names: [Text], account: Account, accounts: [Account]) {
+  rows = rows_of(block)
+  errand = account.errand
+  verb = if errand.task.goal is :read { "reads" } else { "writes" }
+  expect block.lines()[0]
+    == "{errand.researcher} {verb} {errand.task.artwork} ({errand.start} to {account.end} ms)"
+
+  answer: Text = account.believed.map(believed => in_words(believed)) else "cannot tell"
+  expect contents(rows, ["answer", "found"]) == [answer]
+  expect votes_shown(rows)
+    == List
+      .filled_by(names.size, at => vote_sent(names[at], account.votes[at], account.believed))
+      .sorted()
+
+  alarms = contents(rows, ["DECEIVED"])
+  if account.believed_a_forgery(accounts) {
+    expect alarms == ["nobody wrote that revision"]
+  } else if account.missed_a_write() {
+    expect alarms == ["a newer write had already completed"]
+  } else {
+    expect alarms.is_empty()
+  }
+
+  expect_storing_shown(rows, names, account)
+}
+
+fn expect_storing_shown(rows: [Row], names: [Text], account: Account) {
+  shown = rows
+    .filter(row => row.label is "wrote" | "sent" | "confirmed")
+    .map(row => "{row.label} {row.content}")
+  confirmers: Text = if account.confirmers.is_empty() {
+    "none"
+  } else {
+    account.confirmers.sorted().map(at => names[at]).join(", ")
+  }
+
+  match account.sent {
+    some(sent) if account.is_complete => {
+      expect shown == ["wrote {in_words(sent)}", "confirmed {confirmers}"]
+    }
+    some(sent) => {
+      expect shown == [
+        "sent {in_words(sent)}",
+        "confirmed {confirmers} (no quorum, so readers may or may not see it)",
+      ]
+    }
+    none if account.errand.task.goal is :read => { expect shown.is_empty() }
+    none if account.believed is none => { expect shown == ["wrote nothing"] }
+    none => {
+      expect shown == ["wrote nothing, as there's no higher number"]
+    }
+  }
+}
+
+test "what's printed is what the archives sent, and only a deception gives the exit code 1" (
+  seed: Int,
+) with scenarios {
+  has_too_many = each(false, true)
+  given = drawn.busy(seed, each(Lying.all), has_too_many)
+  accounts = model.replay(given, simulation.watch(given, seed))
+  is_deceived =
+    accounts.any(account => account.believed_a_forgery(accounts) or account.missed_a_write())
+  names = given.partners.map(partner => partner.name)
+  with_tool(() => {
+    ran = run_command("--seed={seed}", input: drawn.as_text(given))
+    expect ran.exit_code == if is_deceived { 1 } else { 0 }
+
+    blocks = ran.stdout.split_text("\n\n").list()
+    expect blocks.size == 1 + given.errands.size
+    expect blocks[0].contains("more liars than stated") == has_too_many
+    for id, account in accounts { expect_shown(blocks[1 + id], names, account, accounts) }
   })
 }
