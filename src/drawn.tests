@@ -3,13 +3,15 @@ import random { Rng }
 import ./client { Task }
 import ./liar { Conduct }
 import ./quorum { Quorums }
+import ./revision { History }
 import ./scenario { Delay, DelayRule, Errand, Partner, Scenario }
 
 // Liars who agree can outvote the truth, and those who don't can split the vote.
 pub type Lying = in_unison | in_two_camps | each_its_own
 
 // Up to 15 archives that tolerate up to 3 liars. They have just that many, or with `too_many`, any
-// larger number. Each write has a history of its own, which is its position.
+// larger number. Most writes have a history of their own, which is their position. The rest share
+// one, so that rival revisions can look alike.
 fn draw(seed: Int, lying: Lying, gap: Int, too_many: Bool = false) -> Scenario {
   var rng = random.stream(seed, 1)
   max_liars = rng.below(4)
@@ -41,7 +43,7 @@ fn draw(seed: Int, lying: Lying, gap: Int, too_many: Bool = false) -> Scenario {
     researcher: "R{rng.below(3)}",
     task: Task {
       artwork: if rng.chance(0.8) { "Harbour" } else { "Orchard" },
-      goal: if rng.chance(0.5) { :read } else { :write(["{at}"]) },
+      goal: if rng.chance(0.5) { :read } else { :write(history(at, edit rng)) },
     },
   })
 
@@ -69,6 +71,10 @@ pub fn busy(seed: Int, lying: Lying, too_many: Bool = false) -> Scenario {
 // Each read or write has time to finish in one round, before the next begins.
 pub fn quiet(seed: Int, lying: Lying) -> Scenario {
   Scenario { ..draw(seed, lying, 1000), timeout: 400, max_rounds: 1 }
+}
+
+fn history(position: Int, edit rng: Rng) -> History {
+  if rng.chance(0.6) { ["{position}"] } else { ["Van Aelst", "Moreau"] }
 }
 
 fn conduct(edit rng: Rng) -> Conduct {
