@@ -109,6 +109,10 @@ pub fn Phase.draft(self) -> Draft? {
 }
 
 pub fn Operation.new(id: Size, take task: Task, quorums: Quorums, max_rounds: Rounds) -> Operation {
+  claim result.phase is :asking
+  claim every report in result.reports { report is none }
+  claim every has_confirmed in result.confirmed { not has_confirmed }
+
   Operation {
     id,
     task,
