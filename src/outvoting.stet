@@ -70,6 +70,7 @@ pub proof fn quiet_vote_settles(
   overlap_supports(lies, reports, confirmed, written)
   only_liars_are_newer(lies, reports, written)
   if vote.decide(quorums, reports) is some(believed) {
+    // Nothing older can win in its place.
     is_not_outdated(quorums, lies, reports, believed, written.stamp, confirmed)
   }
 }
@@ -140,6 +141,8 @@ pub proof fn believed_stamps_agree(
   has_honest_supporter(quorums, lies, reports, one)
   has_honest_supporter(quorums, lies, swapped, other)
   if one.stamp.is_before(other.stamp) { supporters_are_newer(swapped, other, reports, one) }
+
+  // The same goes the other way around.
   if other.stamp.is_before(one.stamp) { supporters_are_newer(reports, one, swapped, other) }
 }
 

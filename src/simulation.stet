@@ -234,7 +234,6 @@ fn Simulation.act(edit self, operation: Size, action: Action) {
     :wait => {}
     :send => {
       for archive in 0..@scenario.partners.size {
-        invariant @cluster.operations == old @cluster.operations
         invariant keeps_others(old self, self, operation)
 
         link = Link { operation, archive }
