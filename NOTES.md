@@ -12,6 +12,8 @@
   few archives could leave an artwork at "cannot tell" until it's sent again.
 - **May a later read give an older answer than an earlier one?** Only while the newer write hasn't
   completed. The spec promises no more, so readers don't write back what they read.
+- **How long must a client wait for the honest archives?** For its rounds, and no longer. Rule 4 takes
+  it that they reply in that time. If one is slower and a liar is silent, the answer can be "cannot tell".
 
 ## Rules that must always hold
 With no more liars than the stated number:
@@ -39,6 +41,9 @@ With any number of liars:
 - Silent and stale archives count toward the stated number of liars. Slow ones don't.
 - A client finishes as soon as it can, so an archive that's "not heard" may only have been slower.
 - A late reply to an earlier round still counts, and each archive's last reply to arrive is its vote.
+- Answers are judged when the run ends. So with too many liars, a forgery isn't shown as DECEIVED if a
+  researcher goes on to write that very revision.
+- Lost output gives the exit code 3 even if a client was deceived.
 - A researcher's reads and writes are independent, and may overlap each other.
 - Names and titles are compared exactly, except that a run of spaces counts as one. A title can't
   contain `=`, and a written owner can't contain `>`.

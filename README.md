@@ -62,22 +62,49 @@ With no more liars than stated:
   no older than any write that had completed when the read began.
 - A new revision's number is one more than that of a revision that was really written (or 1), and is
   higher than that of any write that had completed when this one began.
-- If no other client has sent a newer write, any quorum of replies gives the last completed write, and
-  a new revision's number is exactly one more. The honest archives are enough for a quorum.
-- Two writers' runs with the same honest replies give the same number, whatever the liars invent, if
-  they both give one. An invention can leave the vote unsettled, and the client may then hear of a
-  newer real revision. If Ben's read in examples/overlap.txt is made a write, he writes revision 2
-  under `inflates 0`, but reads again and writes revision 3 under `inflates 99`.
+- If no other client has sent a newer write than the last that had completed when a read or a write
+  began, then any quorum of replies gives that last one, and a new number is exactly one more.
+- The honest archives' replies are enough for that, and their confirmations complete a write.
+- If a writer has the same honest replies in two runs, and the liars only invent, then it can't choose
+  different numbers. It may choose none yet, since an invention can leave the vote unsettled, and then
+  go on to hear of a newer real revision. If Ben's read in examples/overlap.txt is made a write, he
+  writes revision 2 under `inflates 0`, but reads again and writes revision 3 under `inflates 99`.
 
 With any number of liars:
 - Nothing is believed unless a quorum has replied, and more than the stated number repeat it.
-- A write is only complete once a quorum has confirmed it.
+- A write is complete just when its client has recorded a quorum's confirmations.
+- An honest archive's reply to a request is sent on to the client that asked, and no other message can
+  displace it. If it's delivered while the client wants it, it's recorded as it was sent, under that
+  archive's name. Nothing else changes a client's record of the replies.
+- A client is judged deceived just when nobody wrote what it believed, or a newer write had completed
+  before it began.
+
+Of a whole run, from the scenario as it was parsed (src/simulation.stet and src/main.stet):
+- The cluster has the scenario's quorums and marks just the scenario's liars, from start to end.
+- If the scenario has no more liars than it states, no client is deceived, whatever is believed is "no
+  record" or a history that the scenario writes for that artwork, and the exit code isn't 1.
+- When the run ends, there are as many outcomes as reads and writes, and no client is still waiting.
+- The program doesn't panic, whatever its input, unless the simulated clock or a count of messages or
+  events reaches 2^63 (src/tally.stet). That takes over two billion steps, and is checked as it runs.
+
+## Where the proofs stop
+- It isn't proved that a run ends, or that it fits in memory. Every retry and outcome is kept to the end.
+- The proofs say what follows once replies are delivered. If the honest archives are slower than a
+  client's rounds allow, it says "cannot tell", and a liar's silence can make it depend on them.
+- They end at each client's outcome, and say nothing of the text that's read or printed.
 
 ## What's only tested
 - Reading scenarios, the simulated clock and delays, and the particular lies.
-- That clients retry and then give up, and that a reader gets an answer once a busy spell is over.
-- The printing, including who is listed as a supporter or a dissenter.
+- That the simulation delivers every message, that each read and write runs once, and when clients
+  retry and give up.
+- That a reader gets an answer once a busy spell is over.
+- That it makes no difference how far above the real numbers a liar inflates.
+- The printing, including who is listed as a supporter, a dissenter or a confirmer.
+- That a deception is reported for the right client and gives the exit code 1, and the codes 2, 3 and
+  141.
 
-Random scenarios with overlapping reads and writes are also judged from their times and histories,
-and ones without overlaps are compared with a single honest archive. It isn't proved that the program
-never panics: indexes and sums that the compiler can't prove safe are checked as it runs.
+The random scenarios (src/drawn.tests) have liars who agree, who form two camps, and who each tell their
+own lies. Those with no more liars than stated are judged from their times and histories, and if nothing
+overlaps, compared with a single honest archive. Busy ones, with too many liars as well, are also run
+through the command. A plain model (src/model.tests) is given what each archive sent, and has to agree
+with every printed answer, name and DECEIVED, and with the exit code.
