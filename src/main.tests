@@ -82,6 +82,33 @@ test "a deceived client is pointed out, and the exit code is 1" with scenarios {
   })
 }
 
+// Ben believes A and B at 21 ms. Ann doesn't hear from them, and sends her revision at 100 ms.
+const forged_ahead: Str = """
+  archives A B C D E F G
+  tolerate 1
+  liar A forges Ripley
+  liar A inflates 1
+  liar B forges Ripley
+  liar B inflates 1
+  delay 10
+  delay 50 Ann
+  delay 90 Ann A
+  delay 90 Ann B
+  at 0 Ann writes Dusk = Ripley
+  at 1 Ben reads Dusk
+  """
+
+test "a forgery is pointed out even if that very revision is written later" with scenarios {
+  with_tool(() => {
+    ran = run_command("", input: forged_ahead)
+    blocks = ran.stdout.split_text("\n\n").list()
+    expect blocks[1].contains("  wrote       revision 1: Ripley\n")
+    expect blocks[2].contains("  answer      revision 1: Ripley\n")
+    expect blocks.map(block => block.contains("DECEIVED")) == [false, false, true]
+    expect ran.exit_code == 1
+  })
+}
+
 test "a seed repeats a run, and another seed changes it" with scenarios {
   with_tool(() => {
     expect run_command("busy --seed 7") == run_command("busy --seed 7")
