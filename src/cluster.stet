@@ -121,6 +121,13 @@ pub type Cluster {
   }
   claim every method { (old @preceding).is_prefix_of(@preceding) }
 
+  // Once a client has believed something, nothing that happens later changes the verdict on it.
+  claim every method {
+    every id, earlier in old @operations {
+      if earlier.phase.believed() is not none { @deception(id) == (old self).deception(id) }
+    }
+  }
+
   // The promises depend on who lies and on the stated number, so those never change.
   claim every method { @lies == old @lies and @quorums == old @quorums }
 

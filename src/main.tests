@@ -199,7 +199,7 @@ fn vote_sent(name: Str, vote: Revision?, believed: Revision?) -> Text {
   "{name} dissenters {if is_rival { "a rival " } else { "" }}{in_words(said)}"
 }
 
-fn expect_shown(block: Str, names: [Text], account: Account, accounts: [Account]) {
+fn expect_shown(block: Str, names: [Text], account: Account) {
   rows = rows_of(block)
   errand = account.errand
   verb = if errand.task.goal is :read { "reads" } else { "writes" }
@@ -214,7 +214,7 @@ fn expect_shown(block: Str, names: [Text], account: Account, accounts: [Account]
       .sorted()
 
   alarms = contents(rows, ["DECEIVED"])
-  if account.believed_a_forgery(accounts) {
+  if account.believed_a_forgery {
     expect alarms == ["nobody wrote that revision"]
   } else if account.missed_a_write() {
     expect alarms == ["a newer write had already completed"]
@@ -259,8 +259,7 @@ test "what's printed is what the archives sent, and only a deception gives the e
   has_too_many = each(false, true)
   given = drawn.busy(seed, each(Lying.all), has_too_many)
   accounts = model.replay(given, simulation.watch(given, seed))
-  is_deceived =
-    accounts.any(account => account.believed_a_forgery(accounts) or account.missed_a_write())
+  is_deceived = accounts.any(account => account.believed_a_forgery or account.missed_a_write())
   names = given.partners.map(partner => partner.name)
   with_tool(() => {
     ran = run_command("--seed={seed}", input: drawn.as_text(given))
@@ -269,6 +268,6 @@ test "what's printed is what the archives sent, and only a deception gives the e
     blocks = ran.stdout.split_text("\n\n").list()
     expect blocks.size == 1 + given.errands.size
     expect blocks[0].contains("more liars than stated") == has_too_many
-    for id, account in accounts { expect_shown(blocks[1 + id], names, account, accounts) }
+    for id, account in accounts { expect_shown(blocks[1 + id], names, account) }
   })
 }

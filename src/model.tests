@@ -15,6 +15,7 @@ pub data Account {
   must_cover: List<Revision>,  // The writes of this artwork that had completed when it began.
   votes: List<Revision?>,
   believed: Revision? = none,
+  believed_a_forgery: Bool = false,
   sent: Revision? = none,
   confirmers: List<Size> = [],
   is_complete: Bool = false,
@@ -33,7 +34,12 @@ pub fn replay(scenario: Scenario, sightings: [Sighting]) -> List<Account> {
         votes: List<Revision?> = scenario.partners.map(_ => none)
         accounts.push(Account { errand, must_cover, votes, end: errand.start + patience(scenario) })
       }
-      :arrived(arrival) => accounts[arrival.operation].hear(scenario, arrival)
+      :arrived(arrival) => {
+        artwork = accounts[arrival.operation].errand.task.artwork
+        peers = accounts.filter(other => other.errand.task.artwork == artwork)
+        sent_so_far = peers.filter_map(peer => peer.sent)
+        accounts[arrival.operation].hear(scenario, arrival, sent_so_far)
+      }
     }
   }
 
@@ -50,13 +56,14 @@ pub fn is_older(one: Revision, other: Revision) -> Bool {
   (one.stamp.number, one.stamp.write) < (other.stamp.number, other.stamp.write)
 }
 
-fn Account.hear(edit self, scenario: Scenario, arrival: Arrival) {
+fn Account.hear(edit self, scenario: Scenario, arrival: Arrival, sent_so_far: [Revision]) {
   if @is_finished or arrival.time > @end { return }
   match arrival.reply {
     :report(revision) => if @believed is none {
       @votes[arrival.archive] = revision
       believed = winner(scenario, @votes.filter_map(vote => vote)) else return
       @believed = believed
+      @believed_a_forgery = not is_blank(believed) and not sent_so_far.has(believed)
       if @errand.task.goal is :write(history) and believed.stamp.number < Int.max_value() {
         stamp = Stamp { number: believed.stamp.number + 1, write: arrival.operation }
         @sent = Revision { stamp, history }
@@ -88,14 +95,6 @@ fn winner(scenario: Scenario, votes: [Revision]) -> Revision? {
 
 pub fn is_blank(revision: Revision) -> Bool {
   revision.stamp.number == 0 and revision.stamp.write == 0 and revision.history.is_empty()
-}
-
-pub fn Account.believed_a_forgery(self, accounts: [Account]) -> Bool {
-  @believed is some(believed)
-    and not is_blank(believed)
-    and not accounts.any(
-      writer => writer.errand.task.artwork == @errand.task.artwork and writer.sent == believed
-    )
 }
 
 pub fn Account.missed_a_write(self) -> Bool {

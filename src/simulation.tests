@@ -223,7 +223,7 @@ test "with any number of liars, each client acts and is judged as the model says
     expect phase.believed() == account.believed and phase.draft()?.revision == account.sent
     expect (phase is :written(_)) == account.is_complete
     expect outcome.deception
-      == if account.believed_a_forgery(accounts) {
+      == if account.believed_a_forgery {
         :never_written
       } else if account.missed_a_write() {
         :outdated
