@@ -41,8 +41,6 @@ With any number of liars:
 - Silent and stale archives count toward the stated number of liars. Slow ones don't.
 - A client finishes as soon as it can, so an archive that's "not heard" may only have been slower.
 - A late reply to an earlier round still counts, and each archive's last reply to arrive is its vote.
-- Answers are judged when the run ends. So with too many liars, a forgery isn't shown as DECEIVED if a
-  researcher goes on to write that very revision.
 - Lost output gives the exit code 3 even if a client was deceived.
 - A researcher's reads and writes are independent, and may overlap each other.
 - Names and titles are compared exactly, except that a run of spaces counts as one. A title can't

@@ -76,8 +76,8 @@ With any number of liars:
 - An honest archive's reply to a request is sent on to the client that asked, and no other message can
   displace it. If it's delivered while the client wants it, it's recorded as it was sent, under that
   archive's name. Nothing else changes a client's record of the replies.
-- A client is judged deceived just when nobody wrote what it believed, or a newer write had completed
-  before it began.
+- A client is judged deceived just when it believed what nobody had written by then, or a newer write
+  had completed before it began. Nothing that happens later changes that verdict.
 
 Of a whole run, from the scenario as it was parsed (src/simulation.stet and src/main.stet):
 - The cluster has the scenario's quorums and marks just the scenario's liars, from start to end.

@@ -30,12 +30,13 @@ pub type Cluster {
   archives: List<Archive>,  // A liar's is never used.
   next_ticket: Ticket,
 
-  // No node sees these two. They're what the answers are judged against.
+  // No node sees these three. They're what the answers are judged against.
   last_completed: Map<Text, Completed>,  // The newest completed write of each artwork.
   preceding: List<Completed?>,           // What that was when each operation began.
+  forged: List<Bool>,                    // Whether each one believed what nobody had yet written.
 }
   claim @lies.size == @quorums.archives and @archives.size == @quorums.archives
-  claim @preceding.size == @operations.size
+  claim @preceding.size == @operations.size and @forged.size == @operations.size
   claim every id, operation in @operations { operation.id == id and operation.quorums == @quorums }
 
   // Each message has a ticket of its own, so sending one never replaces another.
@@ -120,6 +121,15 @@ pub type Cluster {
     }
   }
   claim every method { (old @preceding).is_prefix_of(@preceding) }
+
+  // Whatever is believed was written, or is marked as a forgery, which takes too many liars.
+  claim every id, operation in @operations {
+    if @forged[id] {
+      operation.phase.believed() is not none and marked(@lies) > @quorums.max_liars
+    } else if operation.phase.believed() is some(believed) {
+      was_written(@operations, operation.task.artwork, believed)
+    }
+  }
 
   // Once a client has believed something, nothing that happens later changes the verdict on it.
   claim every method {
@@ -230,6 +240,7 @@ pub fn Cluster.new(quorums: Quorums, take lies: List<Bool>, max_rounds: Rounds) 
     next_ticket: 0,
     last_completed: Map(),
     preceding: [],
+    forged: [],
   }
 }
 
@@ -254,6 +265,7 @@ pub fn Cluster.begin(edit self, take task: Task) -> Size {
 
   id = @operations.size
   @preceding.push(@last_completed.get(task.artwork))
+  @forged.push(false)
   @operations.push(Operation(id, task, @quorums, @max_rounds))
   id
 }
@@ -342,15 +354,43 @@ pub fn Cluster.deliver(edit self, ticket: Ticket) -> Action {
   claim @operations == (old @operations).with_item_at(sent.operation, @operations[sent.operation])
   claim is_removed(old @replies, @replies, ticket) and identical(@requests, old @requests)
 
+  // If that settles its vote, a forgery is reported just when no client had drafted the believed
+  // revision for this artwork.
+  claim if (old @operations)[sent.operation].phase is :asking {
+    (@deception(sent.operation) == :never_written)
+      == believes_a_forgery(@operations[sent.operation], old @operations)
+  }
+
   reply = @replies.swap_remove(ticket) else panic("no such reply is on its way")
-  edit operation = @operations[reply.operation]
-  action = operation.receive(reply.archive, reply.body)
+  action = @operations[reply.operation].receive(reply.archive, reply.body)
+  operation = @operations[reply.operation]
+
+  // This can't wait until the end of a run, since a client may go on to write that very revision.
+  if operation.phase.believed() is some(believed)
+      and not was_written(@operations, operation.task.artwork, believed) {
+    proof if marked(@lies) <= @quorums.max_liars {
+      outvoting.has_honest_supporter(@quorums, @lies, operation.reports, believed)
+    }
+
+    @forged[reply.operation] = true
+  }
+
   if action == :finish and operation.phase is :written(draft) {
     completed = Completed { revision: draft.revision, confirmed: operation.confirmed }
     keep_newest(edit @last_completed, operation.task.artwork, completed)
   }
 
   action
+}
+
+spec fn believes_a_forgery(judged: Operation, writers: [Operation]) -> Bool {
+  judged.phase.believed() is some(believed)
+    and believed != Revision.blank()
+    and every writer in writers {
+      if writer.task.artwork == judged.task.artwork and writer.phase.draft() is some(draft) {
+        draft.revision != believed
+      }
+    }
 }
 
 pub fn Cluster.time_out(edit self, operation: Size) -> Action {
@@ -392,18 +432,8 @@ pub fn Cluster.deception(self, operation: Size) -> Deception? {
     }
   }
 
-  // With any number of liars, there's no false alarm. A forgery is reported just when no client
-  // drafted the believed revision for this artwork.
+  // With any number of liars, there's no false alarm. `deliver` claims the same of a forgery.
   spec judged = @operations[operation]
-  claim (result == :never_written)
-    == (judged.phase.believed() is some(believed)
-      and believed != Revision.blank()
-      and every writer in @operations {
-        if writer.task.artwork == judged.task.artwork and writer.phase.draft() is some(draft) {
-          draft.revision != believed
-        }
-      })
-
   claim if result == :outdated {
     judged.phase.believed() is some(believed)
       and @preceding[operation] is some(completed)
@@ -413,10 +443,7 @@ pub fn Cluster.deception(self, operation: Size) -> Deception? {
 
   believed = try @operations[operation].phase.believed()
   proof is_not_deceived(self, operation, believed)
-  if not was_written(@operations, @operations[operation].task.artwork, believed) {
-    return :never_written
-  }
-
+  if @forged[operation] { return :never_written }
   if @preceding[operation] is some(completed)
       and believed.stamp.is_before(completed.revision.stamp) {
     return :outdated

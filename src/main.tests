@@ -78,7 +78,7 @@ test "a deceived client is pointed out, and the exit code is 1" with scenarios {
   with_tool(() => {
     ran = run_command("", input: too_many)
     expect ran.exit_code == 1
-    expect ran.stdout.ends_with("  DECEIVED    nobody wrote that revision\n")
+    expect ran.stdout.ends_with("  DECEIVED    nobody had written that revision\n")
   })
 }
 
@@ -215,7 +215,7 @@ fn expect_shown(block: Str, names: [Text], account: Account) {
 
   alarms = contents(rows, ["DECEIVED"])
   if account.believed_a_forgery {
-    expect alarms == ["nobody wrote that revision"]
+    expect alarms == ["nobody had written that revision"]
   } else if account.missed_a_write() {
     expect alarms == ["a newer write had already completed"]
   } else {

@@ -62,7 +62,7 @@ pub fn describe_outcome(partners: [Partner], outcome: Outcome) -> Text {
 }
 
 table explain(deception: Deception) -> Str {
-  :never_written => "nobody wrote that revision"
+  :never_written => "nobody had written that revision"
   :outdated      => "a newer write had already completed"
 }
 

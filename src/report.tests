@@ -71,7 +71,7 @@ test "a write that too few confirm isn't called written" {
 test "too many liars can use up the numbers" {
   lies = "liar A inflates {Int.max_value()}\nliar B inflates {Int.max_value()}"
   expect last_outcome("{lies}\nat 0 Ann writes Dusk = Aelst").ends_with("""
-      DECEIVED    nobody wrote that revision
+      DECEIVED    nobody had written that revision
       wrote       nothing, as there's no higher number
 
     """)
