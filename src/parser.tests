@@ -81,6 +81,7 @@ test complaint_about_line {
   "at 0 A reads Dusk"              => "3: A is an archive, not a researcher"
   "at 0 Ann reads Dusk = Moreau"   => "3: expected {usage("at")}"
   "at 0 Ann writes Dusk"           => "3: expected {usage("at")}"
+  "at 0 Ann writes E=mc2 = Moreau" => "3: a title or an owner can't contain ="
   "at 0 Ann writes = Moreau"       => "3: the artwork has no title"
   "at 0 Ann writes Dusk = Aelst >" => "3: an owner has no name"
   "at 0 Ann reads \u{1b}[2J"       => "3: the line has a control character"
