@@ -86,3 +86,25 @@ test complaint_about_line {
   "at 0 Ann writes Dusk = Aelst >" => "3: an owner has no name"
   "at 0 Ann reads \u{1b}[2J"       => "3: the line has a control character"
 }
+
+// What a title may be made of, with everything that means something elsewhere in a line.
+table Piece | text: Str {
+  word      | "Dusk"
+  space     | " "
+  equals    | "="
+  arrow     | ">"
+  hash      | "#"
+  verb      | "writes"
+}
+
+fn task_of(line: Str) -> Task? {
+  scenario = parse(header + line) catch _ { return none }
+  scenario.errands[0].task
+}
+
+test "a title is written as it's read, or is refused by both" (pieces: List<Piece>) {
+  title = pieces.map(piece => piece.text).join("")
+  as_read = task_of("at 0 Ben reads {title}")
+  expect task_of("at 0 Ann writes {title} = Aelst > Moreau")
+    == as_read.map(task => Task { ..task, goal: :write(["Aelst", "Moreau"]) })
+}
