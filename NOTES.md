@@ -44,5 +44,5 @@ With any number of liars:
 - Lost output gives the exit code 3 even if a client was deceived.
 - A researcher's reads and writes are independent, and may overlap each other.
 - Names and titles are compared exactly, except that a run of spaces counts as one. A title can't
-  contain `=`, and a written owner can't contain `>`.
+  contain `=`, and a written owner can't contain `=` or `>`.
 - Times and counts in a scenario go up to 4,294,967,295.

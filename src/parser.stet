@@ -112,6 +112,11 @@ fn read_delay(range: Str, parties: [Str]) -> DelayRule {
 }
 
 fn read_task(verb: Str, rest: Str) -> Task {
+  // There would be no telling which of them ends the title.
+  if rest.count("=") > 1 {
+    fail Problem { message: "a title or an owner can't contain =" }
+  }
+
   (title, owners) = rest.cut('=')
   goal: Goal = match (verb, owners) {
     ("reads", none) => :read
