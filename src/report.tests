@@ -99,6 +99,37 @@ test "a rival write with the same number and owners is told apart" {
     == "  supporters  B\n  dissenters  A, with a rival revision 1: Aelst\n"
 }
 
+// Ann's and Cho's revisions have each reached two archives, which doesn't settle the vote.
+test "rival writes don't look like agreement when the client cannot tell" {
+  parsed = parser.parse("""
+    archives A B C D E F G H I
+    tolerate 2
+    liar H silent
+    liar I silent
+    timeout 700
+    rounds 1
+    delay 10
+    delay 300 Ann
+    delay 10 Ann A
+    delay 10 Ann B
+    delay 300 Cho
+    delay 10 Cho C
+    delay 10 Cho D
+    at 0 Ann writes Dusk = Aelst
+    at 0 Cho writes Dusk = Aelst
+    at 700 Ben reads Dusk
+    """)
+  expect describe_outcome(parsed.partners, simulation.run(parsed, 1)[2]) == """
+    Ben reads Dusk (700 to 1400 ms)
+      answer      cannot tell
+      heard from  A, B, with revision 1: Aelst
+      heard from  C, D, with a rival revision 1: Aelst
+      heard from  E, F, G, with no record
+      not heard   H, I
+
+    """
+}
+
 table Said  | owner: Str {
   truth     | "Aelst"
   lie       | "Ripley"
