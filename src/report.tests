@@ -154,3 +154,27 @@ test "each archive is shown once, beside what it said" (votes: List<Said?>) {
     }
   }
 }
+
+// So few revisions that many of them differ in just one part.
+type Few = Int where 0 <= it <= 3
+data Similar { is_numbered: Bool, write: Few, has_owner: Bool }
+
+fn Similar.revision(self) -> Revision {
+  Revision {
+    stamp: Stamp { number: if @is_numbered { 1 } else { 0 }, write: @write },
+    history: if @has_owner { ["Aelst"] } else { [] },
+  }
+}
+
+test "different revisions never read the same" (votes: List<Similar>, answer: Similar?) {
+  partners = List.filled_by(votes.size, at => Partner { name: "<{at}>" })
+  reports: List<Report> = votes.map(vote => vote.revision())
+  believed = answer.map(similar => similar.revision())
+  var shown = Set<Text>()
+  if believed is some(known) { _ = shown.add(describe(known)) }
+  for line in describe_vote(partners, reports, believed).lines() {
+    (_, some(words)) = line.cut_text(", with ") else continue
+    expect shown.add(words)
+    expect words == "no record" or words.contains("revision")
+  }
+}
