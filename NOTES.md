@@ -34,8 +34,8 @@ With any number of liars:
 7. The supporters and dissenters that I'm shown are what the archives really told my client.
 
 ## Other rules that a user would notice
-- Writes that overlap can get the same number. The one that began later counts as newer, and a
-  dissenter that holds the other is shown with "a rival revision".
+- Writes that overlap can get the same number. The one that began later counts as newer. In a vote,
+  the first that's shown is plain, and the others are "a rival revision", "the 2nd rival" and so on.
 - A write that too few archives confirm in time is shown as "sent". It isn't withdrawn, and may be read.
 - A write that cannot tell the last revision writes nothing.
 - Silent and stale archives count toward the stated number of liars. Slow ones don't.

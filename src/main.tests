@@ -191,12 +191,30 @@ fn votes_shown(rows: [Row]) -> List<Text> {
   votes.sorted()
 }
 
-fn vote_sent(name: Str, vote: Revision?, believed: Revision?) -> Text {
+fn vote_sent(name: Str, vote: Revision?, account: Account) -> Text {
   said = vote else return "{name} not heard "
-  answer = believed else return "{name} heard from {in_words(said)}"
-  if said == answer { return "{name} supporters " }
-  is_rival = said.stamp.number == answer.stamp.number and said.stamp.write != answer.stamp.write
-  "{name} dissenters {if is_rival { "a rival " } else { "" }}{in_words(said)}"
+  if said == account.believed { return "{name} supporters " }
+  label = if account.believed is none { "heard from" } else { "dissenters" }
+  "{name} {label} {rivalry(said, [account.believed] + account.votes)}{in_words(said)}"
+}
+
+// Counts the other writes of this number that come before it. No run has more than 15 archives.
+fn rivalry(said: Revision, shown: [Revision?]) -> Text {
+  if model.is_blank(said) { return "" }
+  var earlier = Set<Size>()
+  for other in shown.filter_map(vote => vote) {
+    if model.is_blank(other) or other.stamp.number != said.stamp.number { continue }
+    if other.stamp == said.stamp { break }
+    _ = earlier.add(other.stamp.write)
+  }
+
+  match earlier.size {
+    0 => ""
+    1 => "a rival "
+    2 => "the 2nd rival "
+    3 => "the 3rd rival "
+    else => "the {earlier.size}th rival "
+  }
 }
 
 fn expect_shown(block: Str, names: [Text], account: Account) {
@@ -209,9 +227,7 @@ fn expect_shown(block: Str, names: [Text], account: Account) {
   answer: Text = account.believed.map(believed => in_words(believed)) else "cannot tell"
   expect contents(rows, ["answer", "found"]) == [answer]
   expect votes_shown(rows)
-    == List
-      .filled_by(names.size, at => vote_sent(names[at], account.votes[at], account.believed))
-      .sorted()
+    == List.filled_by(names.size, at => vote_sent(names[at], account.votes[at], account)).sorted()
 
   alarms = contents(rows, ["DECEIVED"])
   if account.believed_a_forgery {

@@ -1,7 +1,7 @@
 // What the command prints: each answer, with its supporters and dissenters.
 import ./cluster { Deception }
 import ./liar { Conduct }
-import ./revision { Revision }
+import ./revision { Number, Revision }
 import ./scenario { Partner, Scenario }
 import ./simulation { Outcome }
 import ./vote { Report }
@@ -86,19 +86,42 @@ fn describe_vote(partners: [Partner], reports: [Report], believed: Revision?) ->
     if others.is_empty() { text += row("dissenters", "none") }
   }
 
+  var rivals = Rivals {}
+  if believed is some(known) { _ = rivals.mark(known) }
   for reported, names in others {
-    // Otherwise two writes of the same history under the same number would look alike.
-    is_rival = believed is some(known)
-      and known.stamp.number == reported.stamp.number
-      and known.stamp != reported.stamp
     text += row(
       if believed is none { "heard from" } else { "dissenters" },
-      "{list(names)}, with {if is_rival { "a rival " } else { "" }}{describe(reported)}",
+      "{list(names)}, with {rivals.mark(reported)}{describe(reported)}",
     )
   }
 
   if not unheard.is_empty() { text += row("not heard", list(unheard)) }
   text
+}
+
+// The writes that have been shown under each number, in order. Two writes of the same history under
+// the same number would look alike, so all but the first are marked.
+type Rivals { writes: Map<Number, List<Size>> = Map() }
+
+// Returns the words that go before this revision.
+fn Rivals.mark(edit self, revision: Revision) -> Text {
+  if revision == Revision.blank() { return "" }
+  edit writes = @writes.get_or_insert(revision.stamp.number, [])
+  place = writes.find(revision.stamp.write) else writes.size
+  if place == writes.size { writes.push(revision.stamp.write) }
+  match place {
+    0 => ""
+    1 => "a rival "
+    else => "the {place}{ordinal_suffix(place % 100 / 10, place % 10)} rival "
+  }
+}
+
+table ordinal_suffix(tens: Int, ones: Int) -> Str {
+  1 | _ => "th"
+  _ | 1 => "st"
+  _ | 2 => "nd"
+  _ | 3 => "rd"
+  _ | _ => "th"
 }
 
 fn describe_storing(partners: [Partner], outcome: Outcome) -> Text {

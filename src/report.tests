@@ -99,6 +99,18 @@ test "a rival write with the same number and owners is told apart" {
     == "  supporters  B\n  dissenters  A, with a rival revision 1: Aelst\n"
 }
 
+test "further rivals are counted, for each number" {
+  var rivals = Rivals {}
+  revisions =
+    List.filled_by(22, write => Revision { stamp: Stamp { number: 1, write }, history: [] })
+  var marks = List<Text>()
+  for revision in revisions { marks.push(rivals.mark(revision)) }
+  expect marks[..5] == ["", "a rival ", "the 2nd rival ", "the 3rd rival ", "the 4th rival "]
+  expect marks[12] == "the 12th rival " and marks[21] == "the 21st rival "
+  expect rivals.mark(Revision { ..revisions[1], history: ["Ripley"] }) == "a rival "
+  expect rivals.mark(Revision { stamp: Stamp { number: 2, write: 5 }, history: [] }) == ""
+}
+
 // Ann's and Cho's revisions have each reached two archives, which doesn't settle the vote.
 test "rival writes don't look like agreement when the client cannot tell" {
   parsed = parser.parse("""
