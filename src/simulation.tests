@@ -211,6 +211,56 @@ fn reply_honestly(
   }
 }
 
+// Read from README.md: the last line whose names are all on this link.
+fn stated_delay(scenario: Scenario, researcher: Str, archive: Str) -> Delay {
+  var delay = Delay { low: 5, high: 25 }
+  for rule in scenario.delays {
+    if rule.parties.all(name => name == researcher or name == archive) { delay = rule.delay }
+  }
+
+  delay
+}
+
+type FewMs = u32 where it <= 9
+data DrawnRule { low: FewMs, has_range: Bool, researcher: Bool?, archive: Bool?, is_swapped: Bool }
+
+fn DrawnRule.rule(self) -> DelayRule {
+  var parties = List<Text>()
+  if @researcher is some(is_ann) {
+    parties.push(if is_ann { "Ann" } else { "Ben" })
+  }
+
+  if @archive is some(is_first) {
+    parties.push(if is_first { "A" } else { "B" })
+  }
+
+  if @is_swapped { parties.reverse() }
+  DelayRule { delay: Delay { low: @low, high: @low + if @has_range { 2 } else { 0 } }, parties }
+}
+
+test "a link's messages take every time that its last line allows, and no other" (
+  rules: List<DrawnRule>,
+) {
+  scenario = Scenario {
+    ..five([errand(0, "Ann", :read), errand(0, "Ben", :read)]),
+    delays: rules.map(drawn_rule => drawn_rule.rule()),
+  }
+
+  var simulation = Simulation(scenario, 1)
+  for operation, begun in scenario.errands {
+    simulation.handle(:begin(operation))
+    for archive in 0..3 {
+      var times = Set<Int>()
+      for _ in 0..400 {
+        _ = times.add(simulation.arrival_time(Link { operation, archive }))
+      }
+
+      delay = stated_delay(scenario, begun.researcher, scenario.partners[archive].name)
+      expect times == Set.of(List.filled_by(delay.high - delay.low + 1, ms => delay.low + ms))
+    }
+  }
+}
+
 test "with any number of liars, each client acts and is judged as the model says" (seed: Int) {
   scenario = drawn.busy(seed, each(Lying.all), too_many: each(false, true))
   accounts = model.replay(scenario, watch(scenario, seed))

@@ -16,3 +16,23 @@ expect_quick a_delay_for_each_link 5000 '
   print "\ntolerate 25"
   for (r = 0; r < 500; r++) for (a = 0; a < 101; a++) print "delay " (r + a) % 90 " R" r " A" a
   for (i = 0; i < 5000; i++) print "at " i " R" i % 500 " reads Dusk"'
+
+# The rest have five archives, and a great many of each other thing that a scenario can hold.
+five='print "archives A B C D E\ntolerate 1\nliar A stale"; n = 100000;'
+
+expect_quick researchers_with_delays 100000 "$five"'
+  for (i = 0; i < n; i++) print "delay 9 R" i "\ndelay 7 B R" i "\nat " i " R" i " reads Dusk"'
+
+expect_quick delays_that_are_replaced 100000 "$five"'
+  for (i = 0; i < n; i++) print "delay " i % 50 " B\nat " i " Ben reads Dusk"'
+
+expect_quick artworks_at_once 100000 "$five"'
+  for (i = 0; i < n; i++) print "at 0 Ann writes Study " i " = Aelst"'
+
+expect_quick revisions 100000 "$five"'
+  for (i = 0; i < n; i++) print "at " i * 100 " Ann writes Dusk = Owner" i'
+
+expect_quick owners 2 "$five"'
+  printf "at 0 Ann writes Dusk = Aelst"
+  for (i = 0; i < n; i++) printf " > Owner%d", i
+  print "\nat 200 Ben reads Dusk"'
