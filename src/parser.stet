@@ -27,6 +27,7 @@ type Parser {
   timeout: Timeout? = none,
   max_rounds: Rounds? = none,
   errands: List<Errand> = [],
+  researchers: Set<Text> = Set(),
   delays: List<(Int, DelayRule)> = [],  // With their lines, since names are checked at the end.
 }
 
@@ -50,6 +51,7 @@ fn Parser.read_line(edit self, number: Int, line: Str) {
         fail Problem { message: "{researcher} is an archive, not a researcher" }
       }
 
+      _ = @researchers.add(researcher)
       @errands.push(Errand {
         start: u32(whole_number(start, 0)),
         researcher,
@@ -164,7 +166,7 @@ fn Parser.finish(self) -> Scenario {
 // A delay that fits no message is surely a slip.
 fn Parser.check_parties(self, parties: [Text]) {
   for name in parties {
-    if not @is_archive(name) and not @errands.any(errand => errand.researcher == name) {
+    if not @is_archive(name) and not @researchers.has(name) {
       fail Problem { message: "there's no archive or researcher named {name}" }
     }
   }

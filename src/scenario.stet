@@ -13,7 +13,7 @@ pub data Delay { low: Milliseconds, high: Milliseconds } where low <= high
 
 // A delay for the messages to and from all of these archives and researchers. With no parties, it's
 // for every message.
-pub data DelayRule { delay: Delay, parties: List<Text> }
+pub data DelayRule { delay: Delay, parties: List<Text> } where parties.size <= 2
 
 // An archive, which is honest if it has no conduct.
 pub data Partner { name: Text, conduct: Conduct? = none }
@@ -36,28 +36,44 @@ pub fn Scenario.has_too_many_liars(self) -> Bool {
 
 const default_delay = Delay { low: 5, high: 25 }
 
+// The rules for delays, looked up by their parties. "" stands for a party that's left out.
+pub type Delays { last_rules: Map<(Text, Text), Ranked> }
+
+data Ranked { position: Size, delay: Delay }
+
+pub fn Delays.new(rules: [DelayRule]) -> Delays {
+  var last_rules = Map<(Text, Text), Ranked>()
+  for position, rule in rules {
+    parties: (Text, Text) = (rule.parties.get(0) else "", rule.parties.get(1) else "")
+    last_rules[parties] = Ranked { position, delay: rule.delay }
+  }
+
+  Delays { last_rules }
+}
+
 // The last rule that fits decides.
-pub fn Scenario.delay_between(self, researcher: Str, archive: Str) -> Delay {
-  rule = @delays.last_where(rule => rule.parties.all(name => name == researcher or name == archive))
-  rule?.delay else default_delay
+pub fn Delays.between(self, researcher: Str, archive: Str) -> Delay {
+  fitting = [
+    ("", ""),
+    (researcher, ""),
+    (archive, ""),
+    (researcher, archive),
+    (archive, researcher),
+  ]
+  last = fitting.filter_map(parties => @last_rules.get(parties)).max_by(rule => rule.position)
+  last?.delay else default_delay
 }
 
 test "the last delay that fits a link is used" {
+  expect Delays([]).between("Ann", "Basel") == Delay { low: 5, high: 25 }
+
   fixed = List.filled_by(3, ms => Delay { low: u32(ms), high: u32(ms) })
-  var scenario = Scenario {
-    partners: [Partner { name: "Basel" }],
-    quorums: Quorums { archives: 1, max_liars: 0 },
-    errands: [],
-  }
-
-  expect scenario.delay_between("Ann", "Basel") == Delay { low: 5, high: 25 }
-
-  scenario.delays = [
+  delays = Delays([
     DelayRule { delay: fixed[0], parties: [] },
     DelayRule { delay: fixed[1], parties: ["Basel"] },
     DelayRule { delay: fixed[2], parties: ["Basel", "Ann"] },
-  ]
-  expect scenario.delay_between("Ann", "Cairo") == fixed[0]
-  expect scenario.delay_between("Ben", "Basel") == fixed[1]
-  expect scenario.delay_between("Ann", "Basel") == fixed[2]
+  ])
+  expect delays.between("Ann", "Cairo") == fixed[0]
+  expect delays.between("Ben", "Basel") == fixed[1]
+  expect delays.between("Ann", "Basel") == fixed[2]
 }

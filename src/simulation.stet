@@ -4,7 +4,7 @@ import ./client { Action, Operation }
 import ./cluster { Cluster, Deception, Envelope, Ticket }
 import ./liar { Liar }
 import ./revision { Revision }
-import ./scenario { Errand, Scenario }
+import ./scenario { Delays, Errand, Scenario }
 import ./tally
 import ./vote
 
@@ -97,6 +97,7 @@ type Simulation {
   scenario: Scenario,
   cluster: Cluster,
   liars: List<Liar?>,
+  delays: Delays,
   rng: Rng,
   progress: List<Progress> = [],  // For each operation.
   agenda: Heap<Entry> = Heap(),
@@ -139,6 +140,7 @@ fn Simulation.new(scenario: Scenario, seed: Int) -> Simulation {
     scenario,
     cluster: Cluster(scenario.quorums, lies, scenario.max_rounds),
     liars: scenario.partners.map(partner => partner.conduct.map(conduct => Liar(conduct))),
+    delays: Delays(scenario.delays),
     rng: random.new(seed),
   }
 
@@ -256,7 +258,7 @@ fn Simulation.arrival_time(edit self, link: Link) -> Int {
   proved require link.operation < @progress.size, link.archive < @liars.size
 
   errand = @scenario.errands[@progress[link.operation].errand]
-  delay = @scenario.delay_between(errand.researcher, @scenario.partners[link.archive].name)
+  delay = @delays.between(errand.researcher, @scenario.partners[link.archive].name)
   tally.add(@now, u32(@rng.between(delay.low, delay.high)))
 }
 
