@@ -1,7 +1,7 @@
 // These tests run the real main on a simulated machine.
 import server/scenarios { CommandResult, run_command, start_command, write_file }
 import ./drawn { Lying }
-import ./model { Account }
+import ./model { Account, Repeat }
 import ./revision { Revision }
 
 const forger: Str = embed "../examples/forger.txt"
@@ -241,6 +241,23 @@ fn expect_shown(block: Str, names: [Text], account: Account) {
   expect_storing_shown(rows, names, account)
 }
 
+fn expect_repeats_shown(block: Str, given: Scenario, account: Account) {
+  shown = rows_of(block)
+    .filter(row => row.label.ends_with(" again"))
+    .map(row => "{row.label} {row.content}")
+  expect shown == account.repeats.map(repeat => repeat_in_words(given, repeat))
+}
+
+fn repeat_in_words(given: Scenario, repeat: Repeat) -> Text {
+  if repeat.is_storing {
+    "sent again at {repeat.time} ms, as only {repeat.count} had confirmed"
+  } else if model.is_quorum(given, repeat.count) {
+    "read again at {repeat.time} ms, as the replies settled nothing"
+  } else {
+    "read again at {repeat.time} ms, as only {repeat.count} had replied"
+  }
+}
+
 fn expect_storing_shown(rows: [Row], names: [Text], account: Account) {
   shown = rows
     .filter(row => row.label is "wrote" | "sent" | "confirmed")
@@ -284,6 +301,9 @@ test "what's printed is what the archives sent, and only a deception gives the e
     blocks = ran.stdout.split_text("\n\n").list()
     expect blocks.size == 1 + given.errands.size
     expect blocks[0].contains("more liars than stated") == has_too_many
-    for id, account in accounts { expect_shown(blocks[1 + id], names, account) }
+    for id, account in accounts {
+      expect_shown(blocks[1 + id], names, account)
+      expect_repeats_shown(blocks[1 + id], given, account)
+    }
   })
 }

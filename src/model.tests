@@ -6,8 +6,11 @@ import ./scenario { Errand, Scenario }
 
 // What the clients saw of a run, in order. An operation's id is its position among those that
 // began.
-pub type Sighting = began(Errand) | arrived(Arrival)
+pub type Sighting = began(Errand) | arrived(Arrival) | timer(time: Int, operation: Size)
 pub data Arrival { time: Int, operation: Size, archive: Size, reply: Reply }
+
+// A time when a client should have tried again, and how many had replied or confirmed by then.
+pub data Repeat { time: Int, is_storing: Bool, count: Int }
 
 // What should have come of one read or write.
 pub data Account {
@@ -20,6 +23,8 @@ pub data Account {
   confirmers: List<Size> = [],
   is_complete: Bool = false,
   is_finished: Bool = false,
+  repeats: List<Repeat> = [],
+  last_request: Int,
   end: Int,  // Until it has finished, this is when it will give up.
 }
 
@@ -32,7 +37,13 @@ pub fn replay(scenario: Scenario, sightings: [Sighting]) -> List<Account> {
           .filter(other => other.is_complete and other.errand.task.artwork == errand.task.artwork)
           .filter_map(other => other.sent)
         votes: List<Revision?> = scenario.partners.map(_ => none)
-        accounts.push(Account { errand, must_cover, votes, end: errand.start + patience(scenario) })
+        accounts.push(Account {
+          errand,
+          must_cover,
+          votes,
+          last_request: errand.start,
+          end: errand.start + patience(scenario),
+        })
       }
       :arrived(arrival) => {
         artwork = accounts[arrival.operation].errand.task.artwork
@@ -40,15 +51,19 @@ pub fn replay(scenario: Scenario, sightings: [Sighting]) -> List<Account> {
         sent_so_far = peers.filter_map(peer => peer.sent)
         accounts[arrival.operation].hear(scenario, arrival, sent_so_far)
       }
+      // With no delay, the reply to a repeated request arrives in the same millisecond, but after
+      // it.
+      :timer(time, operation) => accounts[operation].wait_until(scenario, time + 1)
     }
   }
 
+  for edit account in accounts { account.wait_until(scenario, Int.max_value()) }
   accounts
 }
 
 fn patience(scenario: Scenario) -> Int { Int(scenario.timeout) * Int(scenario.max_rounds) }
 
-fn is_quorum(scenario: Scenario, count: Int) -> Bool {
+pub fn is_quorum(scenario: Scenario, count: Int) -> Bool {
   2 * count >= scenario.partners.size + 2 * scenario.quorums.max_liars + 1
 }
 
@@ -56,7 +71,17 @@ pub fn is_older(one: Revision, other: Revision) -> Bool {
   (one.stamp.number, one.stamp.write) < (other.stamp.number, other.stamp.write)
 }
 
+fn Account.wait_until(edit self, scenario: Scenario, time: Int) {
+  while @last_request + scenario.timeout < min(time, @end) {
+    @last_request += scenario.timeout
+    is_storing = @sent is not none
+    count = if is_storing { @confirmers.size } else { @votes.count(vote => vote is not none) }
+    @repeats.push(Repeat { time: @last_request, is_storing, count })
+  }
+}
+
 fn Account.hear(edit self, scenario: Scenario, arrival: Arrival, sent_so_far: [Revision]) {
+  @wait_until(scenario, arrival.time)
   if @is_finished or arrival.time > @end { return }
   match arrival.reply {
     :report(revision) => if @believed is none {
@@ -67,6 +92,7 @@ fn Account.hear(edit self, scenario: Scenario, arrival: Arrival, sent_so_far: [R
       if @errand.task.goal is :write(history) and believed.stamp.number < Int.max_value() {
         stamp = Stamp { number: believed.stamp.number + 1, write: arrival.operation }
         @sent = Revision { stamp, history }
+        @last_request = arrival.time
         @end = arrival.time + patience(scenario)
       } else {
         @is_finished = true

@@ -180,7 +180,7 @@ pub fn watch(scenario: Scenario, seed: Int) -> List<Sighting> {
         Link { operation, archive } = link
         sightings.push(:arrived(Arrival { time: entry.time, operation, archive, reply }))
       }
-      :timer(_) => {}
+      :timer(operation) => sightings.push(:timer(entry.time, operation))
     }
 
     simulation.handle(entry.event)
