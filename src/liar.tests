@@ -32,3 +32,33 @@ test "an erratic liar sometimes lies, sometimes tells the truth and sometimes sa
   expect replies.has(:report(revised(2, ["Moreau"])))
   expect replies.has(none)
 }
+
+test "an erratic liar tells each lie about half of the time" {
+  conduct = Conduct {
+    ..each(
+      Conduct { forged_owner: "Ripley" },
+      Conduct { inflated_number: 900 },
+      Conduct { is_stale: true },
+      Conduct { is_silent: true },
+    ),
+    is_erratic: true,
+  }
+
+  replies = List.filled_by(1000, seed => says(conduct, seed))
+  truths = replies.count(reply => reply == :report(revised(2, ["Moreau"])))
+  lies = replies.count(reply => reply == says(Conduct { ..conduct, is_erratic: false }))
+  expect truths + lies == 1000 and 450 <= lies <= 550
+}
+
+test "a stale archive confirms every write, and keeps a first copy of each artwork" {
+  var liar = Liar(Conduct { is_stale: true }), rng = random.new(1)
+  for number in 1..=2 {
+    for artwork in ["Harbour", "Orchard"] {
+      expect liar.handle(:store(artwork, revised(number, [artwork])), edit rng) == :stored
+    }
+  }
+
+  expect liar.handle(:ask("Harbour"), edit rng) == :report(revised(1, ["Harbour"]))
+  expect liar.handle(:ask("Orchard"), edit rng) == :report(revised(1, ["Orchard"]))
+  expect liar.handle(:ask("Dusk"), edit rng) == :report(Revision.blank())
+}

@@ -26,6 +26,11 @@ test "the setup names each liar, and warns of too many" {
     """
 }
 
+test describe_conduct {
+  Conduct { is_stale: true }   => "serves stale copies"
+  Conduct { is_erratic: true } => "counts as a liar, but has no lie to tell"
+}
+
 test "a write shows what it was numbered from" {
   expect last_outcome("liar A inflates 900\nat 0 Ann writes Dusk = Aelst > Moreau") == """
     Ann writes Dusk (0 to 40 ms)
