@@ -29,7 +29,7 @@ pub data Account {
 }
 
 pub fn replay(scenario: Scenario, sightings: [Sighting]) -> List<Account> {
-  var accounts = List<Account>()
+  var accounts = List<Account>(), sent = Map<Text, Set<Revision>>()
   for sighting in sightings {
     match sighting {
       :began(errand) => {
@@ -46,10 +46,10 @@ pub fn replay(scenario: Scenario, sightings: [Sighting]) -> List<Account> {
         })
       }
       :arrived(arrival) => {
-        artwork = accounts[arrival.operation].errand.task.artwork
-        peers = accounts.filter(other => other.errand.task.artwork == artwork)
-        sent_so_far = peers.filter_map(peer => peer.sent)
-        accounts[arrival.operation].hear(scenario, arrival, sent_so_far)
+        edit account = accounts[arrival.operation]
+        edit sent_so_far = sent.get_or_insert(account.errand.task.artwork, Set())
+        account.hear(scenario, arrival, sent_so_far)
+        if account.sent is some(revision) { _ = sent_so_far.add(revision) }
       }
       // With no delay, the reply to a repeated request arrives in the same millisecond, but after
       // it.
@@ -80,7 +80,7 @@ fn Account.wait_until(edit self, scenario: Scenario, time: Int) {
   }
 }
 
-fn Account.hear(edit self, scenario: Scenario, arrival: Arrival, sent_so_far: [Revision]) {
+fn Account.hear(edit self, scenario: Scenario, arrival: Arrival, sent_so_far: Set<Revision>) {
   @wait_until(scenario, arrival.time)
   if @is_finished or arrival.time > @end { return }
   match arrival.reply {
