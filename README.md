@@ -65,6 +65,8 @@ With no more liars than stated:
 - If no other client has sent a newer write than the last that had completed when a read or a write
   began, then any quorum of replies gives that last one, and a new number is exactly one more.
 - The honest archives' replies are enough for that, and their confirmations complete a write.
+- If a client has the same revision from every honest archive, it believes that one, even if the write
+  was never confirmed.
 - If a writer has the same honest replies in two runs, and the liars only invent, then it can't choose
   different numbers. It may choose none yet, since an invention can leave the vote unsettled, and then
   go on to hear of a newer real revision. If Ben's read in examples/overlap.txt is made a write, he

@@ -125,6 +125,25 @@ pub proof fn honest_reports_suffice(cluster: Cluster, id: Size) {
   quiet_read_is_answered(cluster, id)
 }
 
+// It needn't be quiet. Once the honest archives all report one revision, the vote has settled on
+// it, even if its writer never heard enough confirmations.
+pub proof fn honest_agreement_suffices(cluster: Cluster, id: Size, agreed: Revision) {
+  require id < cluster.operations.size, marked(cluster.lies) <= cluster.quorums.max_liars
+  require every at, report in cluster.operations[id].reports {
+    cluster.lies[at] or report == agreed
+  }
+
+  claim cluster.operations[id].phase.believed() == agreed
+
+  reports = cluster.operations[id].reports
+  outvoting.all_honest_are_heard(cluster.lies, reports)
+  everyone = cluster.lies.map(_ => true)
+  outvoting.quiet_vote_settles(cluster.quorums, cluster.lies, reports, agreed, everyone)
+  if cluster.operations[id].phase.believed() is some(believed) {
+    outvoting.has_honest_supporter(cluster.quorums, cluster.lies, reports, believed)
+  }
+}
+
 // Likewise, a write is complete once the honest archives' confirmations are in.
 pub proof fn honest_confirmations_suffice(cluster: Cluster, id: Size) {
   require id < cluster.operations.size, marked(cluster.lies) <= cluster.quorums.max_liars
