@@ -121,6 +121,7 @@ pub proof fn honest_reports_suffice(cluster: Cluster, id: Size) {
 
   claim cluster.operations[id].phase.believed() == last_before(cluster, id)
 
+  // The honest archives are a quorum by themselves.
   outvoting.all_honest_are_heard(cluster.lies, cluster.operations[id].reports)
   quiet_read_is_answered(cluster, id)
 }
