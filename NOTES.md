@@ -14,6 +14,11 @@
   completed. The spec promises no more, so readers don't write back what they read.
 - **How long must a client wait for the honest archives?** For its rounds, and no longer. Rule 4 takes
   it that they reply in that time. If one is slower and a liar is silent, the answer can be "cannot tell".
+- **Should a run have a limit?** It has none. If no quorum replies, each round takes about 120 bytes
+  until the run ends, so `rounds 4294967295` can use up the memory with nothing printed. The
+  alternative is to refuse so many rounds, or to stop after a set number of messages.
+- **May a comment follow an instruction?** Not here, so that a title can be "Study #2". That makes
+  `archives A B C D # four` six archives. The alternative is to refuse a `#` that stands alone.
 
 ## Rules that must always hold
 With no more liars than the stated number:

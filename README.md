@@ -19,8 +19,9 @@ The first run ends with a read that overlaps a write, while Basel inflates its n
 
 A dissenter may just be behind. The same scenario and seed always give the same run. The exit code is
 1 if a client was deceived, which takes more liars than stated (see examples/too-many.txt), 2 if the
-scenario or the options can't be used, and 3 if output was lost, as on a full disk. A pipe that's
-closed early, as by `| head`, ends it quietly with 141. Otherwise it's 0, even for "cannot tell".
+scenario or the options can't be used, and 3 if the report was lost, as on a full disk (101 for
+`--help`). A pipe that's closed early, as by `| head`, ends it quietly with 141. Any other run that
+finishes gives 0, even for "cannot tell".
 
 ## How it works
 Tolerating *f* liars takes *n* ≥ 4*f* + 1 archives. A quorum is (*n* + 2*f* + 1) / 2 of them, rounded up.
@@ -76,15 +77,16 @@ With any number of liars:
 - Nothing is believed unless a quorum has replied, and more than the stated number repeat it.
 - A write is complete just when its client has recorded a quorum's confirmations.
 - An honest archive's reply to a request is sent on to the client that asked, and no other message can
-  displace it. If it's delivered while the client wants it, it's recorded as it was sent, under that
-  archive's name. Nothing else changes a client's record of the replies.
+  displace it on the way. If it's delivered while the client wants it, it's recorded as it was sent,
+  under that archive's name, in place of any that arrived earlier. Nothing else changes a client's
+  record of the replies.
 - A client is judged deceived just when it believed what nobody had written by then, or a newer write
   had completed before it began. Nothing that happens later changes that verdict.
 
 Of a whole run, from the scenario as it was parsed (src/simulation.stet and src/main.stet):
 - The cluster has the scenario's quorums and marks just the scenario's liars, from start to end.
-- If the scenario has no more liars than it states, no client is deceived, whatever is believed is "no
-  record" or a history that the scenario writes for that artwork, and the exit code isn't 1.
+- If the scenario has no more liars than it states, no client is judged deceived, whatever is believed
+  is "no record" or a history that the scenario writes for that artwork, and the exit code isn't 1.
 - When the run ends, there are as many outcomes as reads and writes, and no client is still waiting.
 - The program doesn't panic, whatever its input, unless the simulated clock or a count of messages or
   events reaches 2^63 (src/tally.stet). That takes over two billion steps, and is checked as it runs.
@@ -93,15 +95,20 @@ Of a whole run, from the scenario as it was parsed (src/simulation.stet and src/
 - It isn't proved that a run ends, or that it fits in memory. Every retry and outcome is kept to the end.
 - The proofs say what follows once replies are delivered. If the honest archives are slower than a
   client's rounds allow, it says "cannot tell", and a liar's silence can make it depend on them.
+- "Completed before it began" is proved in the order of the cluster's steps. That this agrees with the
+  printed times is only tested. Within one millisecond, a read begins before a write completes.
 - They end at each client's outcome, and say nothing of the text that's read or printed.
 
 ## What's only tested
 - Reading scenarios, the simulated clock and delays, and the particular lies.
 - That the simulation delivers every message, that each read and write runs once, and when clients
   retry and give up.
+- That a run's time grows in step with its reads, writes and delay lines (test/growth.sh). It grows
+  with the square of the number of archives, or more if they disagree.
 - That a reader gets an answer once a busy spell is over.
 - That it makes no difference how far above the real numbers a liar inflates.
-- The printing, including who is listed as a supporter, a dissenter or a confirmer.
+- The printing, including who is listed as a supporter, a dissenter or a confirmer, and that
+  rival revisions are told apart.
 - That a deception is reported for the right client and gives the exit code 1, and the codes 2, 3 and
   141.
 
@@ -109,4 +116,4 @@ The random scenarios (src/drawn.tests) have liars who agree, who form two camps,
 own lies. Those with no more liars than stated are judged from their times and histories, and if nothing
 overlaps, compared with a single honest archive. Busy ones, with too many liars as well, are also run
 through the command. A plain model (src/model.tests) is given what each archive sent, and has to agree
-with every printed answer, name and DECEIVED, and with the exit code.
+with every printed answer, name, retry and DECEIVED, and with the exit code.
