@@ -1,19 +1,6 @@
 # Notes
 
 ## Open questions about the spec
-- **Is a write a whole history, or one more owner?** It's a whole history here. Of two writes that
-  overlap, one supersedes the other, and they aren't merged.
-- **How strict is "never influences"?** A writer numbers its revision from one that it believes,
-  exactly as a reader would. So when a read can't tell, a write can't go ahead either. The usual
-  shortcut, dropping the highest few numbers, always goes ahead, but lets a liar's number count. While
-  writes overlap, a lie can still delay the vote, and so affect which real revision it finds (rule 3).
-- **Can a researcher crash, or a message be lost for good?** The spec names only delays, so in the
-  simulation neither happens. Answers would stay right if they did, but a write that's stranded at a
-  few archives could leave an artwork at "cannot tell" until it's sent again.
-- **May a later read give an older answer than an earlier one?** Only while the newer write hasn't
-  completed. The spec promises no more, so readers don't write back what they read.
-- **How long must a client wait for the honest archives?** For its rounds, and no longer. Rule 4 takes
-  it that they reply in that time. If one is slower and a liar is silent, the answer can be "cannot tell".
 - **Should a run have a limit?** It has none. If no quorum replies, each round takes about 120 bytes
   until the run ends, so `rounds 4294967295` can use up the memory with nothing printed. The
   alternative is to refuse so many rounds, or to stop after a set number of messages.
@@ -29,7 +16,9 @@ With no more liars than the stated number:
    number: the same honest replies give the same number whatever is invented, or give none yet. If
    no other write is newer than the last completed one, mine is exactly one more than that. Otherwise
    a lie may make my client wait or read again, and so number from a newer real revision, or give up.
-4. Liars can't keep an answer from me by lying or by silence, unless a write is still on its way.
+   This is what SPEC.md's "never influences" means.
+4. If the honest archives reply within my client's rounds, liars can't keep an answer from me by
+   lying or by silence, unless a write is still on its way.
 
 With any number of liars:
 
@@ -39,10 +28,16 @@ With any number of liars:
 7. The supporters and dissenters that I'm shown are what the archives really told my client.
 
 ## Other rules that a user would notice
+- A `writes` line gives a whole history. Of two writes that overlap, one supersedes the other, and
+  they aren't merged.
 - Writes that overlap can get the same number. The one that began later counts as newer. In a vote,
   the first that's shown is plain, and the others are "a rival revision", "the 2nd rival" and so on.
 - A write that too few archives confirm in time is shown as "sent". It isn't withdrawn, and may be read.
 - A write that cannot tell the last revision writes nothing.
+- Readers don't write back, so while a write is unfinished, a later read may be older than an earlier one.
+- The simulation only delays messages. It loses none, and no researcher crashes.
+- A client waits for its rounds and no longer. If an honest archive is slower than that and a liar is
+  silent, the answer can be "cannot tell".
 - Silent and stale archives count toward the stated number of liars. Slow ones don't.
 - A client finishes as soon as it can, so an archive that's "not heard" may only have been slower.
 - A late reply to an earlier round still counts, and each archive's last reply to arrive is its vote.
