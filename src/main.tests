@@ -128,6 +128,61 @@ test "a scenario that can't be used gives the exit code 2" with scenarios {
   })
 }
 
+fn refusal(line: Int, message: Str) -> CommandResult {
+  CommandResult { exit_code: 2, stderr: "archives: line {line}: {message}\n" }
+}
+
+const five_archives = "archives A B C D E\ntolerate 1\n"
+
+test "a remark after an instruction is refused" with scenarios {
+  four = "archives A B C D"
+  write = "{five_archives}delay 10\nat 0 Ann writes Harbour = Van Aelst"
+  (line, input) = each(
+    (1, "{four} # four\ntolerate 1\nat 0 Ann reads Harbour\n"),
+    (1, "{four} #four\ntolerate 1\nat 0 Ann reads Harbour\n"),
+    (2, "{four} E\ntolerate 1 # one\n"),
+    (4, "{write} > Okafor # sold in 1921\nat 200 Ben reads Harbour\n"),
+    (5, "{write}\nat 200 Ben reads Harbour # after the sale\n"),
+  )
+  with_tool(() => {
+    expect run_command("", input: input) == refusal(line, "a comment needs a line of its own")
+  })
+}
+
+test "a comment may hold any #, and a title or an owner one that isn't alone" with scenarios {
+  input = """
+    # The house # and its partners
+    archives A B C D E
+    tolerate 1
+    delay 10
+      #no space # here
+    at 0 Ann writes Study #2 in C# Minor = Van Aelst > Buyer #7
+    at 200 Ben reads Study #2 in C# Minor
+
+    """
+  stdout = """
+    5 archives, of which 1 may lie. A quorum is 4, and an answer needs 2 supporters.
+
+    Ann writes Study #2 in C# Minor (0 to 40 ms)
+      found       no record
+      supporters  A, B, C, D
+      dissenters  none
+      not heard   E
+      wrote       revision 1: Van Aelst > Buyer #7
+      confirmed   A, B, C, D
+
+    Ben reads Study #2 in C# Minor (200 to 220 ms)
+      answer      revision 1: Van Aelst > Buyer #7
+      supporters  A, B, C, D
+      dissenters  none
+      not heard   E
+
+    """
+  with_tool(() => {
+    expect run_command("", input: input) == CommandResult { exit_code: 0, stdout }
+  })
+}
+
 test "an option that can't be used gives the exit code 2" with scenarios {
   with_tool(() => {
     ran = run_command(each("forger --seed x", "forger --liars 2", "forger busy"))
