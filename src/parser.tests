@@ -108,3 +108,61 @@ test "a title is written as it's read, or is refused by both" (pieces: List<Piec
   expect task_of("at 0 Ann writes {title} = Aelst > Moreau")
     == as_read.map(task => Task { ..task, goal: :write(["Aelst", "Moreau"]) })
 }
+
+// A scenario with every kind of instruction.
+const instructions: List<Text> = [
+  "archives A B C D E",
+  "tolerate 1",
+  "liar A forges Tom Ripley",
+  "liar A inflates 900",
+  "liar A stale",
+  "delay 1..9",
+  "delay 50 Ann D",
+  "timeout 70",
+  "rounds 2",
+  "at 0 Ann writes Dusk = Van Aelst > Moreau",
+  "at 9 Ben reads Harbour at Dusk",
+]
+
+fn with_line(at: Size, line: Str) -> Text {
+  var lines = copy instructions
+  lines[at] = line
+  lines.join("\n")
+}
+
+// All of these look like a gap to whoever writes the scenario.
+table Gap     | text: Str {
+  space       | " "
+  tab         | "\t"
+  no_break    | "\u{a0}"
+  ideographic | "\u{3000}"
+}
+
+test "a remark is refused anywhere in an instruction, and changes nothing on a line of its own" (
+  before: Gap,
+  after: Gap,
+  said: Text,
+) {
+  remark = "#{after.text}{said.replace("\n", " ")}"
+  for at, instruction in instructions {
+    words = instruction.words().list()
+    for place in 1..=words.size {
+      line = "{words[..place].join(" ")}{before.text}{remark} {words[place..].join(" ")}"
+      expect complaint(with_line(at, line)) == "{at + 1}: a comment needs a line of its own"
+    }
+
+    expect parse(with_line(at, "{instruction}\n{remark}")) == parse(instructions.join("\n"))
+  }
+}
+
+test "a # in a longer word is kept, unless it begins the name of an archive" {
+  word = each("#2", "#remark", "##", "C#", "a#b")
+  scenario = parse("{header}liar A forges {word}\nat 0 {word} writes Dusk {word} = Aelst {word}")
+  expect scenario.partners[0].conduct == Conduct { forged_owner: word }
+  expect scenario.errands[0].researcher == word
+  expect scenario.errands[0].task == Task { artwork: "Dusk {word}", goal: :write(["Aelst {word}"]) }
+
+  names = each("{word} B", "A {word} C", "A {word}", "A\u{a0}{word}")
+  expect complaint("archives {names}\ntolerate 0")
+    == if word.starts_with("#") { "1: a comment needs a line of its own" } else { "none" }
+}
