@@ -4,8 +4,6 @@
 - **Should a run have a limit?** It has none. If no quorum replies, each round takes about 120 bytes
   until the run ends, so `rounds 4294967295` can use up the memory with nothing printed. The
   alternative is to refuse so many rounds, or to stop after a set number of messages.
-- **May a comment follow an instruction?** Not here, so that a title can be "Study #2". That makes
-  `archives A B C D # four` six archives. The alternative is to refuse a `#` that stands alone.
 
 ## Rules that must always hold
 With no more liars than the stated number:
@@ -26,6 +24,8 @@ With any number of liars:
    lying. Otherwise I'm told that the client cannot tell.
 6. I'm only told that my write is complete after a quorum has confirmed it.
 7. The supporters and dissenters that I'm shown are what the archives really told my client.
+8. A remark that I set off with a lone `#` never becomes an archive, a researcher, or part of a title
+   or an owner.
 
 ## Other rules that a user would notice
 - A `writes` line gives a whole history. Of two writes that overlap, one supersedes the other, and
@@ -45,4 +45,6 @@ With any number of liars:
 - A researcher's reads and writes are independent, and may overlap each other.
 - Names and titles are compared exactly, except that a run of spaces counts as one. A title can't
   contain `=`, and a written owner can't contain `=` or `>`.
+- A `#` is alone if it's set off by any kind of space, even a no-break one. `=` and `>` don't set it
+  off, so `Aelst ># 2` has the owner "# 2".
 - Times and counts in a scenario go up to 4,294,967,295.

@@ -34,8 +34,13 @@ Tolerating *f* liars takes *n* ≥ 4*f* + 1 archives. A quorum is (*n* + 2*f* + 
   archive. It's complete when a quorum has confirmed it.
 
 ## Scenarios
-A scenario has one instruction on each line, and `archives` comes first. A line that begins with `#`
-is a comment. Times are in milliseconds. An archive's or a researcher's name is one word.
+A scenario has one instruction on each line, and `archives` comes first. Times are in milliseconds. An
+archive's or a researcher's name is one word.
+
+A line whose first word begins with `#` is a comment, and a comment needs a line of its own. An
+instruction is refused if it has `#` alone as a word, and so is an `archives` line with any word that
+begins with `#`. "Study #2" and "Nocturne in C# Minor" are fine as titles or owners, and so `#remark`,
+with no space, after a title or an owner is part of it.
 
 | Line | Meaning |
 |-|-|
@@ -100,7 +105,8 @@ Of a whole run, from the scenario as it was parsed (src/simulation.stet and src/
 - They end at each client's outcome, and say nothing of the text that's read or printed.
 
 ## What's only tested
-- Reading scenarios, the simulated clock and delays, and the particular lies.
+- Reading scenarios, including that remarks are refused.
+- The simulated clock and delays, and the particular lies.
 - That the simulation delivers every message, that each read and write runs once, and when clients
   retry and give up.
 - That a run's time grows in step with its reads, writes and delay lines (test/growth.sh). It grows

@@ -1,4 +1,5 @@
 // Reads a scenario from its text. README.md describes the lines.
+import unicode
 import ./client { Goal, Rounds, Task }
 import ./liar { Conduct }
 import ./quorum { Quorums }
@@ -34,6 +35,10 @@ type Parser {
 fn Parser.read_line(edit self, number: Int, line: Str) {
   words = line.words().list()
   if words.is_empty() or words[0].starts_with("#") { return }
+  if has_remark(line) {
+    fail Problem { message: "a comment needs a line of its own" }
+  }
+
   if words.any(word => word.chars.any(c => c.is_unsafe_to_print())) {
     fail Problem { message: "the line has a control character" }
   }
@@ -60,6 +65,14 @@ fn Parser.read_line(edit self, number: Int, line: Str) {
     }
     else => fail expected(usage(words[0]))
   }
+}
+
+// A title or an owner may have a word such as "#2", but an archive's name may not. Any kind of
+// space counts here, since a # beside a no-break space looks just as alone.
+fn has_remark(instruction: Str) -> Bool {
+  if not instruction.has('#') { return false }
+  words = unicode.words(instruction)
+  words.has("#") or (words.first() == "archives" and words.any(word => word.starts_with("#")))
 }
 
 table usage(keyword: Str) -> Str {
