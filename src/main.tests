@@ -183,6 +183,35 @@ test "a comment may hold any #, and a title or an owner one that isn't alone" wi
   })
 }
 
+// No quorum ever replies to these.
+const two_silent = "{five_archives}liar A silent\nliar B silent\n"
+
+test "more than 1000 rounds are refused" with scenarios {
+  rounds = each(1001, 4294967295)
+  with_tool(() => {
+    expect run_command("", input: "{two_silent}rounds {rounds}\nat 0 Ann reads Harbour\n")
+      == refusal(5, "\"{rounds}\" isn't a whole number from 1 to 1000")
+  })
+}
+
+test "1000 rounds are allowed, and times keep their range" with scenarios {
+  input = "{five_archives}delay 10\nrounds 1000\ntimeout 15\nat 4294967295 Ann reads Harbour\n"
+  stdout = """
+    5 archives, of which 1 may lie. A quorum is 4, and an answer needs 2 supporters.
+
+    Ann reads Harbour (4294967295 to 4294967315 ms)
+      read again  at 4294967310 ms, as only 0 had replied
+      answer      no record
+      supporters  A, B, C, D
+      dissenters  none
+      not heard   E
+
+    """
+  with_tool(() => {
+    expect run_command("", input: input) == CommandResult { exit_code: 0, stdout }
+  })
+}
+
 test "an option that can't be used gives the exit code 2" with scenarios {
   with_tool(() => {
     ran = run_command(each("forger --seed x", "forger --liars 2", "forger busy"))
