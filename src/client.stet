@@ -35,6 +35,20 @@ pub spec fn is_told(before: Operation, after: Operation, action: Action) -> Bool
   }
 }
 
+// The round counts every time that the current request is sent. It only starts again when a writer
+// goes on from asking to storing.
+spec fn is_counted(before: Operation, after: Operation, action: Action) -> Bool {
+  match action {
+    :wait => after.round == before.round
+    :send => if after.request() == before.request() {
+      after.round == before.round + 1
+    } else {
+      before.phase is :asking and after.phase is :storing(_) and after.round == 1
+    }
+    :finish => true
+  }
+}
+
 // One read or write. Its id must differ from that of every other write.
 pub type Operation {
   pub readonly id: Size,
@@ -77,6 +91,9 @@ pub type Operation {
   // A write is complete just when a quorum has confirmed it.
   claim (@phase is :written(_)) == (@confirmed.count(has => has) >= @quorums.needed())
 
+  // No client tries more than 1000 times to read, or more than 1000 times to store.
+  claim @round <= @max_rounds <= 1000
+
   // A vote that has settled is closed, and a draft keeps its number.
   claim every method {
     if (old @phase).believed() is not none {
@@ -109,7 +126,7 @@ pub fn Phase.draft(self) -> Draft? {
 }
 
 pub fn Operation.new(id: Size, take task: Task, quorums: Quorums, max_rounds: Rounds) -> Operation {
-  claim result.phase is :asking
+  claim result.phase is :asking and result.round == 1
   claim every report in result.reports { report is none }
   claim every has_confirmed in result.confirmed { not has_confirmed }
 
@@ -155,7 +172,7 @@ pub spec fn is_recorded(before: Operation, after: Operation, archive: Size, repl
 pub fn Operation.receive(edit self, archive: Size, take reply: Reply) -> Action {
   require archive < @quorums.archives
   claim is_recorded(old self, self, archive, old reply)
-  claim is_told(old self, self, result)
+  claim is_told(old self, self, result) and is_counted(old self, self, result)
 
   match take reply {
     :report(reported) => {
@@ -180,6 +197,7 @@ pub fn Operation.receive(edit self, archive: Size, take reply: Reply) -> Action 
 pub fn Operation.time_out(edit self) -> Action {
   claim @reports == old @reports and @confirmed == old @confirmed
   claim is_told(old self, self, result) and (result == :wait) == ((old self).request() is none)
+  claim is_counted(old self, self, result)
 
   // It only gives up after its last round.
   claim if result == :finish { old @round >= @max_rounds }
