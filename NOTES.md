@@ -1,9 +1,7 @@
 # Notes
 
 ## Open questions about the spec
-- **Should a run have a limit?** It has none. If no quorum replies, each round takes about 120 bytes
-  until the run ends, so `rounds 4294967295` can use up the memory with nothing printed. The
-  alternative is to refuse so many rounds, or to stop after a set number of messages.
+None.
 
 ## Rules that must always hold
 With no more liars than the stated number:
@@ -26,6 +24,7 @@ With any number of liars:
 7. The supporters and dissenters that I'm shown are what the archives really told my client.
 8. A remark that I set off with a lone `#` never becomes an archive, a researcher, or part of a title
    or an owner.
+9. No client tries more than 1000 times to read, or more than 1000 times to store.
 
 ## Other rules that a user would notice
 - A `writes` line gives a whole history. Of two writes that overlap, one supersedes the other, and
@@ -47,4 +46,4 @@ With any number of liars:
   contain `=`, and a written owner can't contain `=` or `>`.
 - A `#` is alone if it's set off by any kind of space, even a no-break one. `=` and `>` don't set it
   off, so `Aelst ># 2` has the owner "# 2".
-- Times and counts in a scenario go up to 4,294,967,295.
+- Times and counts in a scenario go up to 4,294,967,295, except that `rounds` goes from 1 to 1000.

@@ -54,7 +54,7 @@ with no space, after a title or an owner is part of it.
 | `delay 5..25` | How long a message takes. This is the default. The last line that fits is used. |
 | `delay 300 Chicago`, `delay 10..90 Ann Chicago` | The same, for one archive or researcher, or one pair. |
 | `timeout 200` | How long a client waits before it tries again. This is the default. |
-| `rounds 5` | How often it tries to read, and then to store. This is the default. |
+| `rounds 5` | How often it tries to read, and then to store, from 1 to 1000. This is the default. |
 | `at 0 Ann writes Harbour at Dusk = Van Aelst > Okafor` | A write of a whole history. |
 | `at 200 Ben reads Harbour at Dusk` | A read. |
 
@@ -81,6 +81,7 @@ With no more liars than stated:
 With any number of liars:
 - Nothing is believed unless a quorum has replied, and more than the stated number repeat it.
 - A write is complete just when its client has recorded a quorum's confirmations.
+- A client's rules never have it try more than 1000 times to read, or more than 1000 times to store.
 - An honest archive's reply to a request is sent on to the client that asked, and no other message can
   displace it on the way. If it's delivered while the client wants it, it's recorded as it was sent,
   under that archive's name, in place of any that arrived earlier. Nothing else changes a client's
@@ -107,8 +108,8 @@ Of a whole run, from the scenario as it was parsed (src/simulation.stet and src/
 ## What's only tested
 - Reading scenarios, including that remarks are refused.
 - The simulated clock and delays, and the particular lies.
-- That the simulation delivers every message, that each read and write runs once, and when clients
-  retry and give up.
+- That the simulation delivers every message, that each read and write runs once, that it sends a
+  request only when the client's rules say so, and when clients retry and give up.
 - That a run's time grows in step with its reads, writes and delay lines (test/growth.sh). It grows
   with the square of the number of archives, or more if they disagree.
 - That a reader gets an answer once a busy spell is over.

@@ -8,8 +8,10 @@ import ./vote { Report }
 pub type Goal = read | write(History)
 pub data Task { artwork: Text, goal: Goal }
 
+pub const most_rounds = 1000
+
 // How often a client sends a request before it gives up.
-pub type Rounds = u32 where it >= 1
+pub type Rounds = u32 where 1 <= it <= most_rounds
 
 // A new revision, and the believed one that it was numbered from.
 pub data Draft { basis: Revision, revision: Revision }

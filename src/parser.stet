@@ -48,7 +48,8 @@ fn Parser.read_line(edit self, number: Int, line: Str) {
   match words {
     ["tolerate", count] => set_once(edit @max_liars, u32(whole_number(count, 0)), "tolerate")
     ["timeout", ms] => set_once(edit @timeout, u32(whole_number(ms, 1)), "timeout")
-    ["rounds", count] => set_once(edit @max_rounds, u32(whole_number(count, 1)), "rounds")
+    ["rounds", count] =>
+      set_once(edit @max_rounds, u32(whole_number(count, 1, client.most_rounds)), "rounds")
     ["liar", name, _, ..] => @read_lie(name, words[2..])
     ["delay", range, ..] => @delays.push((number, read_delay(range, words[2..])))
     ["at", start, researcher, verb, _, ..] => {

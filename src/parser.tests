@@ -70,7 +70,10 @@ test complaint_about_line {
   "hello"                          => "3: expected archives, tolerate, liar, delay, timeout, rounds or at"
   "timeout"                        => "3: expected timeout MS"
   "timeout 0"                      => "3: \"0\" isn't a whole number from 1 to 4294967295"
-  "rounds 4294967296"              => "3: \"4294967296\" isn't a whole number from 1 to 4294967295"
+  "timeout 4294967295"             => "none"
+  "timeout 4294967296"             => "3: \"4294967296\" isn't a whole number from 1 to 4294967295"
+  "rounds 0"                       => "3: \"0\" isn't a whole number from 1 to 1000"
+  "rounds 4294967296"              => "3: \"4294967296\" isn't a whole number from 1 to 1000"
   "liar F silent"                  => "3: there's no archive named F"
   "liar A forges"                  => "3: expected {usage("liar")}"
   "liar A inflates -1"             => "3: \"-1\" isn't a whole number from 0 to 9223372036854775807"

@@ -29,3 +29,16 @@ code=0
 "$PROGRAM" missing 2> err || code=$?
 [ "$code" = 2 ]
 grep -q 'no such file or folder' err
+
+# The most rounds. Each reply takes until the end of the last one, both to read and to store.
+printf 'archives A B C D E\ntolerate 1\nrounds 1000\ntimeout 1\n' > patient
+printf 'delay 500\nat 0 Ann writes Dusk = Aelst\n' >> patient
+
+# Ben's replies come just too late, so he gives up.
+printf 'delay 501 Ben\nat 0 Ben reads Dusk\n' >> patient
+
+"$PROGRAM" patient > out
+[ "$(grep -c '^  read again' out)" = $((2 * 999)) ]
+[ "$(grep -c '^  sent again' out)" = 999 ]
+grep -q '^  wrote       revision 1: Aelst$' out
+grep -q '^  answer      cannot tell$' out
