@@ -98,7 +98,8 @@ Of a whole run, from the scenario as it was parsed (src/simulation.stet and src/
   events reaches 2^63 (src/tally.stet). That takes over two billion steps, and is checked as it runs.
 
 ## Where the proofs stop
-- It isn't proved that a run ends, or that it fits in memory. Every retry and outcome is kept to the end.
+- It isn't proved that a run ends, or that it fits in memory. Every retry and outcome is kept to the end,
+  so with five archives, 10,000 reads that each use all of 1000 rounds take about 400 MB.
 - The proofs say what follows once replies are delivered. If the honest archives are slower than a
   client's rounds allow, it says "cannot tell", and a liar's silence can make it depend on them.
 - "Completed before it began" is proved in the order of the cluster's steps. That this agrees with the
