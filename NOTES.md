@@ -4,6 +4,8 @@
 None.
 
 ## Rules that must always hold
+A sale counts as a write in these, from when it sends its revision to be stored.
+
 With no more liars than the stated number:
 1. A read never gives me a history that nobody wrote for that artwork.
 2. A read never gives me anything older than a write that had completed before I asked.
@@ -15,35 +17,49 @@ With no more liars than the stated number:
    This is what SPEC.md's "never influences" means.
 4. If the honest archives reply within my client's rounds, liars can't keep an answer from me by
    lying or by silence, unless a write is still on its way.
+5. No two sales of an artwork ever send the same revision number. So a sale that I'm told was written
+   is in the answer to every read that begins later, unless a `writes` line that wasn't complete when
+   the sale began replaces it.
+6. A sale only ever adds its buyer to a history that was really written and that ends with its seller.
+7. Liars can't block my sale, if the honest archives reply within its rounds and nothing else is on
+   its way. Nor can a sale that gave up, once its messages have all arrived, in whatever order.
 
 With any number of liars:
 
-5. I'm only given an answer after a quorum has replied, and more archives repeat it than could be
+8. I'm only given an answer after a quorum has replied, and more archives repeat it than could be
    lying. Otherwise I'm told that the client cannot tell.
-6. I'm only told that my write is complete after a quorum has confirmed it.
-7. The supporters and dissenters that I'm shown are what the archives really told my client.
-8. A remark that I set off with a lone `#` never becomes an archive, a researcher, or part of a title
-   or an owner.
-9. No client tries more than 1000 times to read, or more than 1000 times to store.
+9. I'm only told that my write is complete after a quorum has confirmed it.
+10. The supporters and dissenters that I'm shown are what the archives really told my client.
+11. A remark that I set off with a lone `#` never becomes an archive, a researcher, or part of a title
+    or an owner.
+12. No client tries more than 1000 times to read, to reserve or to store.
 
 ## Other rules that a user would notice
 - A `writes` line gives a whole history. Of two writes that overlap, one supersedes the other, and
   they aren't merged.
+- A sale and a `writes` line that overlap follow that rule too, so either may supersede the other. A
+  later sale that believed the `writes` line carries its history on, without the first sale.
 - Writes that overlap can get the same number. The one that began later counts as newer. In a vote,
   the first that's shown is plain, and the others are "a rival revision", "the 2nd rival" and so on.
 - A write that too few archives confirm in time is shown as "sent". It isn't withdrawn, and may be read.
 - A write that cannot tell the last revision writes nothing.
+- A sale that believes the highest number that there is says so, whoever the last owner is. One that
+  believes a revision with no owners says that no owner is on record.
+- An honest archive remembers a cancellation, and refuses a request of that sale that arrives after it.
+  Nobody replies to a cancellation, and it's sent once.
+- A sale that gives up doesn't start again, even if its rival gave up too.
+- An archive that refused a sale and later agrees is shown as `reserved` alone.
 - Readers don't write back, so while a write is unfinished, a later read may be older than an earlier one.
 - The simulation only delays messages. It loses none, and no researcher crashes.
 - A client waits for its rounds and no longer. If an honest archive is slower than that and a liar is
   silent, the answer can be "cannot tell".
-- Silent and stale archives count toward the stated number of liars. Slow ones don't.
+- Silent, stale and refusing archives count toward the stated number of liars. Slow ones don't.
 - A client finishes as soon as it can, so an archive that's "not heard" may only have been slower.
 - A late reply to an earlier round still counts, and each archive's last reply to arrive is its vote.
 - Lost output gives the exit code 3 even if a client was deceived.
-- A researcher's reads and writes are independent, and may overlap each other.
+- A researcher's reads, writes and sales are independent, and may overlap each other.
 - Names and titles are compared exactly, except that a run of spaces counts as one. A title can't
-  contain `=`, and a written owner can't contain `=` or `>`.
+  contain `=`, and a written owner, a seller or a buyer can't contain `=` or `>`.
 - A `#` is alone if it's set off by any kind of space, even a no-break one. `=` and `>` don't set it
   off, so `Aelst ># 2` has the owner "# 2".
 - Times and counts in a scenario go up to 4,294,967,295, except that `rounds` goes from 1 to 1000.
