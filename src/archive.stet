@@ -1,13 +1,19 @@
 // The rules that an honest archive follows.
 import ./messages { Reply, Request }
-import ./revision { Revision }
+import ./revision { Number, Revision, Stamp }
 
-pub type Archive { records: Map<Text, Revision> }
+pub type Archive {
+  records: Map<Text, Revision>,
+  holders: Map<(Text, Number), Size>,  // The sale that each number of an artwork is held for.
+
+  // A cancellation can overtake its sale's request, which would then hold the number for good.
+  canceled: Set<(Text, Stamp)>,
+}
 
 pub fn Archive.new() -> Archive {
   claim every artwork: Text { result.current(artwork) == Revision.blank() }
 
-  Archive { records: Map() }
+  Archive { records: Map(), holders: Map(), canceled: Set() }
 }
 
 // The newest revision that this archive has been sent.
@@ -15,7 +21,23 @@ pub fn Archive.current(self, artwork: Str) -> Revision {
   @records.get(artwork) else Revision.blank()
 }
 
-pub fn Archive.handle(edit self, request: Request) -> Reply {
+// The id of the sale that this number is held for.
+pub fn Archive.holder(self, artwork: Str, number: Number) -> Size? {
+  @holders.get((artwork, number))
+}
+
+pub fn Archive.is_canceled(self, artwork: Str, stamp: Stamp) -> Bool {
+  @canceled.has((artwork, stamp))
+}
+
+pub fn Archive.can_reserve(self, artwork: Str, stamp: Stamp) -> Bool {
+  holder = @holder(artwork, stamp.number)
+  (holder is none or holder == stamp.write)
+    and @current(artwork).stamp.number < stamp.number
+    and not @is_canceled(artwork, stamp)
+}
+
+pub fn Archive.handle(edit self, request: Request) -> Reply? {
   // A record never goes back to an older revision.
   claim every artwork: Text {
     not @current(artwork).stamp.is_before((old self).current(artwork).stamp)
@@ -29,11 +51,30 @@ pub fn Archive.handle(edit self, request: Request) -> Reply {
 
   claim match request {
     :ask(artwork) => result == :report(@current(artwork))
+    :reserve(artwork, stamp) => if (old self).can_reserve(artwork, stamp) {
+      result == :agreed and @holder(artwork, stamp.number) == stamp.write
+    } else {
+      result == :refused
+    }
+    :cancel(artwork, stamp) => result is none and @is_canceled(artwork, stamp)
     :store(artwork, sent) => result == :stored and not @current(artwork).stamp.is_before(sent.stamp)
   }
 
   match request {
     :ask(artwork) => :report(@current(artwork))
+    :reserve(artwork, stamp) => {
+      if not @can_reserve(artwork, stamp) { return :refused }
+      @holders[(artwork, stamp.number)] = stamp.write
+      :agreed
+    }
+    :cancel(artwork, stamp) => {
+      _ = @canceled.add((artwork, stamp))
+      if @holder(artwork, stamp.number) == stamp.write {
+        _ = @holders.swap_remove((artwork, stamp.number))
+      }
+
+      none
+    }
     :store(artwork, sent) => {
       if @current(artwork).stamp.is_before(sent.stamp) { @records[artwork] = sent }
 

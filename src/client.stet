@@ -185,6 +185,7 @@ pub fn Operation.receive(edit self, archive: Size, take reply: Reply) -> Action 
       @round = 1
       if @phase is :storing(_) { :send } else { :finish }
     }
+    :agreed | :refused => :wait
     :stored => {
       :storing(draft) = @phase else return :wait
       @confirmed[archive] = true

@@ -65,6 +65,7 @@ pub type Cluster {
           @operations[reply.operation].task.artwork,
           reported,
         ) and is_current(@preceding[reply.operation], reply.archive, reported)
+        :agreed | :refused => false
         :stored => has_stored(@archives[reply.archive], @operations[reply.operation])
       }
     }
@@ -150,6 +151,7 @@ pub type Cluster {
 spec fn is_request_of(operation: Operation, request: Request) -> Bool {
   match request {
     :ask(artwork) => artwork == operation.task.artwork
+    :reserve(_, _) | :cancel(_, _) => false
     :store(artwork, sent) => artwork == operation.task.artwork
       and operation.phase.draft() is some(draft)
       and sent == draft.revision
@@ -286,17 +288,23 @@ pub fn Cluster.send_request(edit self, operation: Size, archive: Size) -> Ticket
   @next_ticket
 }
 
-// A request reaches an honest archive. Returns the ticket of its reply.
-pub fn Cluster.serve(edit self, ticket: Ticket) -> Ticket {
+// A request reaches an honest archive. Returns the ticket of its reply, unless it's a cancellation.
+pub fn Cluster.serve(edit self, ticket: Ticket) -> Ticket? {
   proved require @requests.has(ticket)
 
   // Its reply is sent on under its own name, to the client that asked.
-  claim is_removed(old @requests, @requests, ticket) and is_added(old @replies, @replies, result)
-  claim is_honest_reply(old self, (old @requests)[ticket], @replies[result])
+  claim is_removed(old @requests, @requests, ticket)
+  claim if result is some(sent) {
+    is_added(old @replies, @replies, sent)
+      and is_honest_reply(old self, (old @requests)[ticket], @replies[sent])
+  } else {
+    (old @requests)[ticket].body is :cancel(_, _) and identical(@replies, old @replies)
+  }
+
   claim @operations == old @operations
 
   Envelope { operation, archive, body } = @intercept(ticket)
-  reply = @archives[archive].handle(body)
+  reply = try @archives[archive].handle(body)
   @next_ticket = tally.add(@next_ticket, 1)
   @replies[@next_ticket] = Envelope { operation, archive, body: reply }
   @next_ticket
@@ -312,6 +320,9 @@ spec fn is_honest_reply(
     and cluster.archives.get(request.archive) is some(archive)
     and match request.body {
       :ask(artwork) => reply.body == :report(archive.current(artwork))
+      :reserve(artwork, stamp) => reply.body
+        == if archive.can_reserve(artwork, stamp) { :agreed } else { :refused }
+      :cancel(_, _) => false
       :store(_, _) => reply.body == :stored
     }
 }

@@ -15,7 +15,7 @@ fn Cluster.exchange(
       body: Reply = if @intercept(ticket).body is :ask(_) { :report(lie) } else { :stored }
       replies.push(@send_lie(Envelope { operation, archive, body }))
     } else {
-      replies.push(@serve(ticket))
+      replies.push(@serve(ticket) else panic("an honest archive didn't reply"))
     }
   }
 

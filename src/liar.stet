@@ -19,13 +19,15 @@ pub fn Liar.new(take conduct: Conduct) -> Liar {
   Liar { conduct, truth: Archive(), first_copies: Map() }
 }
 
-// Returns none if it stays silent.
+// Returns none if it stays silent, or no reply is due.
 pub fn Liar.handle(edit self, request: Request, edit rng: Rng) -> Reply? {
   reply: Reply = match request {
     :ask(artwork) => :report(@distort(artwork, edit rng))
+    :reserve(_, _) => :agreed
+    :cancel(_, _) => return none
     :store(artwork, sent) => {
       _ = @first_copies.get_or_insert(artwork, sent)
-      @truth.handle(request)
+      try @truth.handle(request)
     }
   }
 

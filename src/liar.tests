@@ -20,6 +20,16 @@ test "each kind of lie" {
   expect says(Conduct { is_silent: true }) is none
 }
 
+test "a liar agrees to every reservation, and doesn't reply to a cancellation" {
+  var liar = Liar(Conduct { is_stale: true }), rng = random.new(1)
+  _ = liar.handle(:store("Harbour", revised(5, ["Aelst"])), edit rng)
+  for write in 1..=2 {
+    expect liar.handle(:reserve("Harbour", Stamp { number: 2, write }), edit rng) == :agreed
+  }
+
+  expect liar.handle(:cancel("Harbour", Stamp { number: 2, write: 1 }), edit rng) is none
+}
+
 test "lies combine" {
   expect says(Conduct { forged_owner: "Ripley", inflated_number: 900, is_stale: true })
     == :report(revised(900, ["Aelst", "Ripley"]))

@@ -1,7 +1,12 @@
 // What clients and archives say to each other. The network says who sent each message, and which
-// read or write it belongs to.
-import ./revision { Revision }
+// read, write or sale it belongs to.
+import ./revision { Revision, Stamp }
 
-pub type Request = ask(artwork: Text) | store(artwork: Text, revision: Revision)
+// A sale's stamp has the number that it wants, and its own id. A cancellation gets no reply.
+pub type Request =
+  | ask(artwork: Text)
+  | reserve(artwork: Text, stamp: Stamp)
+  | cancel(artwork: Text, stamp: Stamp)
+  | store(artwork: Text, revision: Revision)
 
-pub type Reply = report(Revision) | stored
+pub type Reply = report(Revision) | agreed | refused | stored

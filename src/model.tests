@@ -99,6 +99,7 @@ fn Account.hear(edit self, scenario: Scenario, arrival: Arrival, sent_so_far: Se
         @end = arrival.time
       }
     }
+    :agreed | :refused => panic("nothing reserves a number yet")
     :stored => {
       _ = @confirmers.push_unique(arrival.archive)
       if is_quorum(scenario, @confirmers.size) {

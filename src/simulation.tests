@@ -203,6 +203,7 @@ fn reply_honestly(
 ) -> Reply {
   match request {
     :ask(artwork) => :report(records.get((archive, artwork)) else Revision.blank())
+    :reserve(_, _) | :cancel(_, _) => panic("nothing reserves a number yet")
     :store(artwork, sent) => {
       edit kept = records.get_or_insert((archive, artwork), sent)
       if model.is_older(kept, sent) { kept = sent }
