@@ -10,7 +10,8 @@ pub data Conduct {
   inflated_number: Number? = none,  // It gives every revision this number.
   is_stale: Bool = false,           // It confirms every write, but reports the first that it got.
   is_silent: Bool = false,
-  is_erratic: Bool = false,  // For each request, it tosses a coin on each of the above.
+  is_refusing: Bool = false,  // It refuses every reservation. Other liars agree to them all.
+  is_erratic: Bool = false,   // For each request, it tosses a coin on each of the above.
 }
 
 pub type Liar { conduct: Conduct, truth: Archive, first_copies: Map<Text, Revision> }
@@ -23,7 +24,7 @@ pub fn Liar.new(take conduct: Conduct) -> Liar {
 pub fn Liar.handle(edit self, request: Request, edit rng: Rng) -> Reply? {
   reply: Reply = match request {
     :ask(artwork) => :report(@distort(artwork, edit rng))
-    :reserve(_, _) => :agreed
+    :reserve(_, _) => if @conduct.is_refusing and @lies_now(edit rng) { :refused } else { :agreed }
     :cancel(_, _) => return none
     :store(artwork, sent) => {
       _ = @first_copies.get_or_insert(artwork, sent)

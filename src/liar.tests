@@ -72,3 +72,15 @@ test "a stale archive confirms every write, and keeps a first copy of each artwo
   expect liar.handle(:ask("Orchard"), edit rng) == :report(revised(1, ["Orchard"]))
   expect liar.handle(:ask("Dusk"), edit rng) == :report(Revision.blank())
 }
+
+test "a refusing liar refuses every reservation, or about half of them if it's erratic" {
+  is_erratic = each(false, true)
+  var liar = Liar(Conduct { is_refusing: true, is_erratic }), rng = random.new(1), refusals = 0
+  for write in 0..1000 {
+    reply = liar.handle(:reserve("Harbour", Stamp { number: 1, write }), edit rng)
+    if reply == :refused { refusals += 1 } else { expect reply == :agreed }
+  }
+
+  expect if is_erratic { 450 <= refusals <= 550 } else { refusals == 1000 }
+  expect says(Conduct { is_refusing: true }) == :report(revised(2, ["Moreau"]))
+}

@@ -80,7 +80,7 @@ table usage(keyword: Str) -> Str {
   "tolerate" => "tolerate COUNT"
   "timeout"  => "timeout MS"
   "rounds"   => "rounds COUNT"
-  "liar"     => "liar ARCHIVE, and then forges OWNER, inflates NUMBER, stale, silent or erratic"
+  "liar"     => "liar ARCHIVE, and then forges OWNER, inflates NUMBER, stale, silent, refuses or erratic"
   "delay"    => "delay MS or delay MS..MS, and then at most two names"
   "at"       => "at MS NAME reads ARTWORK, or at MS NAME writes ARTWORK = OWNER > OWNER..."
   else       => "archives, tolerate, liar, delay, timeout, rounds or at"
@@ -109,6 +109,7 @@ fn Parser.read_lie(edit self, name: Str, words: [Str]) {
     )
     ["stale"] => conduct.is_stale = true
     ["silent"] => conduct.is_silent = true
+    ["refuses"] => conduct.is_refusing = true
     ["erratic"] => conduct.is_erratic = true
     else => fail expected(usage("liar"))
   }

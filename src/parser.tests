@@ -19,6 +19,7 @@ test "every kind of line" {
     liar C stale
     liar C silent
     liar C erratic
+    liar D refuses
     delay 1..9
     delay 50 Ann D
     timeout 70
@@ -31,7 +32,7 @@ test "every kind of line" {
       Partner { name: "A" },
       Partner { name: "B", conduct: Conduct { forged_owner: "Tom Ripley", inflated_number: 900 } },
       Partner { name: "C", conduct: Conduct { is_stale: true, is_silent: true, is_erratic: true } },
-      Partner { name: "D" },
+      Partner { name: "D", conduct: Conduct { is_refusing: true } },
       Partner { name: "E" },
     ],
     quorums: Quorums { archives: 5, max_liars: 1 },
@@ -119,6 +120,7 @@ const instructions: List<Text> = [
   "liar A forges Tom Ripley",
   "liar A inflates 900",
   "liar A stale",
+  "liar A refuses",
   "delay 1..9",
   "delay 50 Ann D",
   "timeout 70",

@@ -29,6 +29,7 @@ fn describe_conduct(conduct: Conduct) -> Text {
   if conduct.forged_owner is some(owner) { lies.push("forges the owner {owner}") }
   if conduct.inflated_number is some(number) { lies.push("inflates revision numbers to {number}") }
   if conduct.is_silent { lies.push("stays silent") }
+  if conduct.is_refusing { lies.push("refuses every reservation") }
   if lies.is_empty() { return "counts as a liar, but has no lie to tell" }
   lies.join(" and ") + if conduct.is_erratic { ", erratically" } else { "" }
 }

@@ -31,6 +31,11 @@ test describe_conduct {
   Conduct { is_erratic: true } => "counts as a liar, but has no lie to tell"
 }
 
+test "refusing is described after an archive's other lies" {
+  expect describe_conduct(Conduct { is_refusing: true, is_silent: true, is_erratic: true })
+    == "stays silent and refuses every reservation, erratically"
+}
+
 test "a write shows what it was numbered from" {
   expect last_outcome("liar A inflates 900\nat 0 Ann writes Dusk = Aelst > Moreau") == """
     Ann writes Dusk (0 to 40 ms)
