@@ -1,11 +1,13 @@
 // The rules that a researcher's client follows. A read asks every archive, and waits for a revision
 // that it can believe. A write begins the same way, and then stores the next revision at a quorum.
+// A sale is a write that adds to the believed history, and has a quorum reserve its number first.
 import ./messages { Reply, Request }
 import ./quorum { Quorums }
 import ./revision { History, Revision, Stamp }
 import ./vote { Report }
 
-pub type Goal = read | write(History)
+pub data Sale { seller: Text, buyer: Text }
+pub type Goal = read | write(History) | sell(Sale)
 pub data Task { artwork: Text, goal: Goal }
 
 pub const most_rounds = 1000
@@ -18,51 +20,63 @@ pub data Draft { basis: Revision, revision: Revision }
 
 pub type Phase =
   | asking
+  | reserving(Draft)
   | storing(Draft)
   | answered(Revision)
   | written(Draft)
-  | cannot_tell               // If it's a write, nothing was stored.
+  | cannot_tell               // If it's a write or a sale, nothing was stored.
   | unconfirmed(Draft)        // Too few archives confirmed it in time, but it may yet be read.
   | out_of_numbers(Revision)  // The believed revision has the highest number that there is.
+  | not_the_owner(Revision)   // The believed history doesn't end with the seller.
+  | unreserved(Draft)         // Too few archives reserved its number, so nothing was stored.
 
-// What the client does next. To send is to send `request` to every archive, and restart the timer.
-pub type Action = wait | send | finish
+// What an archive has said about a sale's reservation.
+pub type Stance = unheard | agreed | refused
+
+// What the client does next. To send is to send its `message` to every archive, and restart the
+// timer. To cancel is to send that too, and then finish.
+pub type Action = wait | send | cancel | finish
 
 // The action tells the client's driver just what has become of the operation.
 pub spec fn is_told(before: Operation, after: Operation, action: Action) -> Bool {
   match action {
     :wait => after.request() == before.request()
     :send => after.request() is not none
-    :finish => before.request() is not none and after.request() is none
+    :cancel => before.request() is not none and after.phase is :unreserved(_)
+    :finish => before.request() is not none and after.message() is none
   }
 }
 
 // The round counts every time that the current request is sent. It only starts again when a writer
-// goes on from asking to storing.
+// goes on to a later step.
 spec fn is_counted(before: Operation, after: Operation, action: Action) -> Bool {
   match action {
     :wait => after.round == before.round
     :send => if after.request() == before.request() {
       after.round == before.round + 1
     } else {
-      before.phase is :asking and after.phase is :storing(_) and after.round == 1
+      after.round == 1
+        and (before.phase is :asking
+          or (before.phase is :reserving(_) and after.phase is :storing(_)))
     }
-    :finish => true
+    :cancel | :finish => true
   }
 }
 
-// One read or write. Its id must differ from that of every other write.
+// One read, write or sale. Its id must differ from that of every other write or sale.
 pub type Operation {
   pub readonly id: Size,
   pub readonly task: Task,
   pub readonly quorums: Quorums,
   pub readonly phase: Phase,
   pub readonly reports: List<Report>,
+  pub readonly stances: List<Stance>,
   pub readonly confirmed: List<Bool>,
   max_rounds: Rounds,
   round: Rounds,
 }
   claim @reports.size == @quorums.archives and @confirmed.size == @quorums.archives
+  claim @stances.size == @quorums.archives
 
   // Nothing is believed unless the reports vouch for it.
   claim if @phase.believed() is some(believed) { vote.is_believable(@quorums, @reports, believed) }
@@ -77,23 +91,34 @@ pub type Operation {
   claim if @phase is :asking | :cannot_tell { vote.decide(@quorums, @reports) is none }
 
   // Once the vote settles, a reader has its answer, and a writer goes on if there's a higher
-  // number.
+  // number, unless it would sell for someone who isn't the last owner.
   claim if @phase.believed() is some(believed) {
     (@phase is :answered(_)) == (@task.goal is :read)
       and if @phase is :out_of_numbers(_) { believed.stamp.number == Int.max_value() }
   }
+  claim if @phase is :not_the_owner(believed) {
+    @task.goal is :sell(sale) and believed.history.last() != sale.seller
+  }
 
   // A draft has the researcher's history, and the number after the believed one.
-  claim if @phase.draft() is some(draft) {
-    @task.goal == :write(draft.revision.history)
+  claim if @phase.plan() is some(draft) {
+    carries_out(@task.goal, draft)
       and draft.revision.stamp.number == draft.basis.stamp.number + 1
       and draft.revision.stamp.write == @id
   }
 
+  // Only a sale reserves, and it stores just when a quorum has agreed.
+  claim if @phase is :reserving(_) | :unreserved(_) { @task.goal is :sell(_) }
+  claim (@task.goal is :sell(_) and @phase.draft() is not none)
+    == (count_agreed(@stances) >= @quorums.needed())
+
+  // It doesn't wait for a quorum that can no longer agree.
+  claim if @phase is :asking | :reserving(_) { count_willing(@stances) >= @quorums.needed() }
+
   // A write is complete just when a quorum has confirmed it.
   claim (@phase is :written(_)) == (@confirmed.count(has => has) >= @quorums.needed())
 
-  // No client tries more than 1000 times to read, or more than 1000 times to store.
+  // No client tries more than 1000 times to read, to reserve or to store.
   claim @round <= @max_rounds <= 1000
 
   // A vote that has settled is closed, and a draft keeps its number.
@@ -101,7 +126,8 @@ pub type Operation {
     if (old @phase).believed() is not none {
       @reports == old @reports
         and @phase.believed() == (old @phase).believed()
-        and @phase.draft() == (old @phase).draft()
+        and @phase.plan() == (old @phase).plan()
+        and if (old @phase).draft() is not none { @phase.draft() == (old @phase).draft() }
     }
   }
 
@@ -110,10 +136,25 @@ pub type Operation {
     @task == old @task and if (old self).request() is none { self == old self }
   }
 
+// A write gives the whole history. A sale adds its buyer to one that ends with its seller.
+pub spec fn carries_out(goal: Goal, draft: Draft) -> Bool {
+  match goal {
+    :read => false
+    :write(history) => draft.revision.history == history
+    :sell(sale) => draft.basis.history.last() == sale.seller
+      and draft.revision.history == draft.basis.history + [sale.buyer]
+  }
+}
+
+pub fn count_agreed(stances: [Stance]) -> Int { stances.count(stance => stance == :agreed) }
+
+pub fn count_willing(stances: [Stance]) -> Int { stances.count(stance => stance != :refused) }
+
 // The revision that the vote settled on.
 pub fn Phase.believed(self) -> Revision? {
   match self {
-    :answered(believed) | :out_of_numbers(believed) => believed
+    :answered(believed) | :out_of_numbers(believed) | :not_the_owner(believed) => believed
+    :reserving(draft) | :unreserved(draft) => draft.basis
     :storing(draft) | :written(draft) | :unconfirmed(draft) => draft.basis
     :asking | :cannot_tell => none
   }
@@ -123,13 +164,20 @@ pub fn Phase.believed(self) -> Revision? {
 pub fn Phase.draft(self) -> Draft? {
   match self {
     :storing(draft) | :written(draft) | :unconfirmed(draft) => draft
-    :asking | :answered(_) | :cannot_tell | :out_of_numbers(_) => none
+    :reserving(_) | :unreserved(_) => none
+    :asking | :answered(_) | :cannot_tell | :out_of_numbers(_) | :not_the_owner(_) => none
   }
+}
+
+// What has been drafted, whether or not it has been sent.
+pub fn Phase.plan(self) -> Draft? {
+  if self is :reserving(draft) | :unreserved(draft) { draft } else { @draft() }
 }
 
 pub fn Operation.new(id: Size, take task: Task, quorums: Quorums, max_rounds: Rounds) -> Operation {
   claim result.phase is :asking and result.round == 1
   claim every report in result.reports { report is none }
+  claim every stance in result.stances { stance == :unheard }
   claim every has_confirmed in result.confirmed { not has_confirmed }
 
   Operation {
@@ -138,6 +186,7 @@ pub fn Operation.new(id: Size, take task: Task, quorums: Quorums, max_rounds: Ro
     quorums,
     phase: :asking,
     reports: List.filled_by(quorums.archives, _ => none),
+    stances: List.filled(quorums.archives, Stance.unheard),
     confirmed: List.filled(quorums.archives, false),
     max_rounds,
     round: 1,
@@ -148,12 +197,21 @@ pub fn Operation.new(id: Size, take task: Task, quorums: Quorums, max_rounds: Ro
 pub fn Operation.request(self) -> Request? {
   match @phase {
     :asking => :ask(@task.artwork)
+    :reserving(draft) => :reserve(@task.artwork, draft.revision.stamp)
     :storing(draft) => :store(@task.artwork, draft.revision)
     :answered(_) | :written(_) | :cannot_tell | :unconfirmed(_) | :out_of_numbers(_) => none
+    :not_the_owner(_) | :unreserved(_) => none
   }
 }
 
-// While it's wanted, a reply is recorded as it came, under its sender's name alone.
+// What the client has to send: its request, or the cancellation of a sale that has given up.
+pub fn Operation.message(self) -> Request? {
+  :unreserved(draft) = @phase else return @request()
+  :cancel(@task.artwork, draft.revision.stamp)
+}
+
+// While it's wanted, a reply is recorded as it came, under its sender's name alone. But an archive
+// can't take back its agreement.
 pub spec fn is_recorded(before: Operation, after: Operation, archive: Size, reply: Reply) -> Bool {
   archive < before.quorums.archives
     and after.reports
@@ -162,6 +220,16 @@ pub spec fn is_recorded(before: Operation, after: Operation, archive: Size, repl
       } else {
         before.reports
       }
+    and after.stances
+      == if before.phase is :reserving(_) and reply is :agreed {
+        before.stances.with_item_at(archive, :agreed)
+      } else if before.phase is :reserving(_)
+          and reply is :refused
+          and before.stances.get(archive) != :agreed {
+            before.stances.with_item_at(archive, :refused)
+          } else {
+            before.stances
+          }
     and after.confirmed
       == if before.phase is :storing(_) and reply is :stored {
         before.confirmed.with_item_at(archive, true)
@@ -176,6 +244,9 @@ pub fn Operation.receive(edit self, archive: Size, take reply: Reply) -> Action 
   claim is_recorded(old self, self, archive, old reply)
   claim is_told(old self, self, result) and is_counted(old self, self, result)
 
+  // A reply only makes a sale give up if those that haven't refused are fewer than a quorum.
+  claim if result == :cancel { count_willing(@stances) < @quorums.needed() }
+
   match take reply {
     :report(reported) => {
       if @phase is not :asking { return :wait }
@@ -183,9 +254,24 @@ pub fn Operation.receive(edit self, archive: Size, take reply: Reply) -> Action 
       believed = vote.decide(@quorums, @reports) else return :wait
       @phase = after_vote(@id, @task.goal, believed)
       @round = 1
-      if @phase is :storing(_) { :send } else { :finish }
+      if @phase is :reserving(_) | :storing(_) { :send } else { :finish }
     }
-    :agreed | :refused => :wait
+    :agreed => {
+      :reserving(draft) = @phase else return :wait
+      @stances[archive] = :agreed
+      if count_agreed(@stances) < @quorums.needed() { return :wait }
+      @phase = :storing(draft)
+      @round = 1
+      :send
+    }
+    :refused => {
+      :reserving(draft) = @phase else return :wait
+      if @stances[archive] == :agreed { return :wait }
+      @stances[archive] = :refused
+      if count_willing(@stances) >= @quorums.needed() { return :wait }
+      @phase = :unreserved(draft)
+      :cancel
+    }
     :stored => {
       :storing(draft) = @phase else return :wait
       @confirmed[archive] = true
@@ -198,17 +284,19 @@ pub fn Operation.receive(edit self, archive: Size, take reply: Reply) -> Action 
 
 // The replies haven't sufficed, so the client tries again or gives up.
 pub fn Operation.time_out(edit self) -> Action {
-  claim @reports == old @reports and @confirmed == old @confirmed
+  claim @reports == old @reports and @stances == old @stances and @confirmed == old @confirmed
   claim is_told(old self, self, result) and (result == :wait) == ((old self).request() is none)
   claim is_counted(old self, self, result)
 
   // It only gives up after its last round.
-  claim if result == :finish { old @round >= @max_rounds }
+  claim if result is :cancel | :finish { old @round >= @max_rounds }
 
   given_up: Phase = match @phase {
     :asking => :cannot_tell
+    :reserving(draft) => :unreserved(draft)
     :storing(draft) => :unconfirmed(draft)
     :answered(_) | :written(_) | :cannot_tell | :unconfirmed(_) | :out_of_numbers(_) => return :wait
+    :not_the_owner(_) | :unreserved(_) => return :wait
   }
 
   if @round < @max_rounds {
@@ -217,14 +305,22 @@ pub fn Operation.time_out(edit self) -> Action {
   }
 
   @phase = given_up
-  :finish
+  if @phase is :unreserved(_) { :cancel } else { :finish }
 }
 
 fn after_vote(id: Size, goal: Goal, believed: Revision) -> Phase {
-  :write(history) = goal else return :answered(believed)
+  history: History = match goal {
+    :read => return :answered(believed)
+    :write(given) => given
+    :sell(sale) => believed.history + [sale.buyer]
+  }
+
   number = believed.stamp.number.checked_add(1) else return :out_of_numbers(believed)
-  :storing(Draft {
+  draft = Draft {
     basis: believed,
     revision: Revision { stamp: Stamp { number, write: id }, history },
-  })
+  }
+
+  :sell(sale) = goal else return :storing(draft)
+  if believed.history.last() == sale.seller { :reserving(draft) } else { :not_the_owner(believed) }
 }

@@ -78,3 +78,78 @@ test "too many liars can use up the numbers, but can't overflow them" {
   expect writer.hear([highest, highest, 1, 1]).last() == :finish
   expect writer.phase == :out_of_numbers(numbered(highest))
 }
+
+const to_okafor = Goal.sell(Sale { seller: "Aelst", buyer: "Okafor" })
+const fifth = Stamp { number: 5, write: 7 }
+
+fn start_reserving() -> Operation {
+  var seller = start(to_okafor)
+  expect seller.hear([4, 4, 4, 4]).last() == :send
+  seller
+}
+
+test "a sale reserves the next number at a quorum, and only then sends its history" {
+  var seller = start_reserving()
+  for archive in [0, 1, 1, 2] { expect seller.receive(archive, :agreed) == :wait }
+  expect seller.message() == :reserve("Harbour", fifth) and seller.phase.draft() is none
+  expect seller.receive(3, :agreed) == :send
+  expect seller.message()
+    == :store("Harbour", Revision { stamp: fifth, history: ["Aelst", "Okafor"] })
+}
+
+test "a sale stops unless the believed history ends with its seller" {
+  believed = Revision {
+    ..numbered(4),
+    history: each(List<Text>(), ["Moreau"], ["Aelst", "Moreau"], ["aelst"]),
+  }
+
+  var seller = start(to_okafor)
+  for archive in 0..3 { _ = seller.receive(archive, :report(believed)) }
+  expect seller.receive(3, :report(believed)) == :finish
+  expect seller.phase == :not_the_owner(believed) and seller.message() is none
+}
+
+test "an archive that has once agreed counts as agreeing" {
+  var seller = start_reserving()
+  for reply in each([Reply.agreed, :refused], [Reply.refused, :agreed]) {
+    expect seller.receive(0, reply) == :wait
+  }
+
+  expect seller.stances == [:agreed, :unheard, :unheard, :unheard, :unheard]
+}
+
+test "a sale cancels as soon as a quorum can no longer agree" {
+  var seller = start_reserving()
+  for _ in 0..2 { expect seller.receive(0, :refused) == :wait }
+  expect seller.receive(1, :refused) == :cancel
+  expect seller.message() == :cancel("Harbour", fifth) and seller.request() is none
+  for archive in 0..5 { expect seller.receive(archive, :agreed) == :wait }
+  expect seller.time_out() == :wait
+}
+
+test "reserving has rounds of its own, and then the sale cancels" {
+  var seller = start(to_okafor)
+  expect seller.time_out() == :send
+  _ = seller.hear([4, 4, 4, 4])
+  expect seller.time_out() == :send
+  expect seller.time_out() == :cancel
+}
+
+test "a sale that's storing has its rounds again, and never cancels" {
+  var seller = start_reserving()
+  expect seller.time_out() == :send
+  for archive in 0..4 { _ = seller.receive(archive, :agreed) }
+  for archive in 0..5 { expect seller.receive(archive, :refused) == :wait }
+  expect seller.time_out() == :send
+  expect seller.time_out() == :finish
+  expect seller.phase is :unconfirmed(_) and seller.message() is none
+}
+
+test "a liar can't agree or refuse before it's asked" {
+  var seller = start(to_okafor)
+  for archive in 0..5 {
+    expect seller.receive(archive, each(Reply.agreed, :refused)) == :wait
+  }
+
+  expect seller.stances.all(stance => stance == :unheard)
+}

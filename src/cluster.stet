@@ -246,7 +246,7 @@ pub fn Cluster.new(quorums: Quorums, take lies: List<Bool>, max_rounds: Rounds) 
   }
 }
 
-// Begins a read or a write, and returns its id.
+// Begins a read, a write or a sale, and returns its id.
 pub fn Cluster.begin(edit self, take task: Task) -> Size {
   claim result == old @operations.size and @operations.size == result + 1
   claim @operations[result].task == old task and @operations[result].phase is :asking
@@ -274,15 +274,15 @@ pub fn Cluster.begin(edit self, take task: Task) -> Size {
 
 pub fn Cluster.send_request(edit self, operation: Size, archive: Size) -> Ticket {
   require operation < @operations.size, archive < @lies.size
-  proved require @operations[operation].request() is not none
+  proved require @operations[operation].message() is not none
 
   // What the client wants is sent to that archive.
   claim is_added(old @requests, @requests, result)
   claim @requests[result].operation == operation and @requests[result].archive == archive
-  claim @requests[result].body == @operations[operation].request()
+  claim @requests[result].body == @operations[operation].message()
   claim identical(@replies, old @replies) and @operations == old @operations
 
-  body = @operations[operation].request() else panic("a finished operation has nothing to send")
+  body = @operations[operation].message() else panic("the operation has nothing to send")
   @next_ticket = tally.add(@next_ticket, 1)
   @requests[@next_ticket] = Envelope { operation, archive, body }
   @next_ticket

@@ -114,6 +114,7 @@ pub fn as_text(scenario: Scenario) -> Text {
     text += "at {errand.start} {errand.researcher} " + match errand.task.goal {
       :read => "reads {errand.task.artwork}\n"
       :write(history) => "writes {errand.task.artwork} = {history.join(" > ")}\n"
+      :sell(sale) => "sells {errand.task.artwork} = {sale.seller} > {sale.buyer}\n"
     }
   }
 

@@ -47,7 +47,7 @@ pub fn describe_outcome(partners: [Partner], outcome: Outcome) -> Text {
       :too_few_replies(heard) =>
         text += row("read again", "at {retry.time} ms, as only {heard} had replied")
       :split_vote => text += row("read again", "at {retry.time} ms, as the replies settled nothing")
-      :too_few_confirmations(_) => {}  // These come after the vote.
+      :too_few_reservations(_) | :too_few_confirmations(_) => {}  // These come after the vote.
     }
   }
 

@@ -1,4 +1,4 @@
-// What to simulate: the archives, their lies, the delays, and who reads and writes when.
+// What to simulate: the archives, their lies, the delays, and who reads, writes and sells when.
 import ./client { Rounds, Task }
 import ./liar { Conduct }
 import ./quorum { Quorums }
@@ -18,7 +18,7 @@ pub data DelayRule { delay: Delay, parties: List<Text> } where parties.size <= 2
 // An archive, which is honest if it has no conduct.
 pub data Partner { name: Text, conduct: Conduct? = none }
 
-// A read or a write, and when it begins.
+// A read, a write or a sale, and when it begins.
 pub data Errand { start: Milliseconds, researcher: Text, task: Task }
 
 pub data Scenario {

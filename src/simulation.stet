@@ -12,9 +12,14 @@ part bookkeeping
 
 // A time when a client had to send its request again, and what it had to show by then.
 pub data Retry { time: Int, reason: Reason }
-pub type Reason = too_few_replies(Int) | split_vote | too_few_confirmations(Int)
 
-// How a read or a write went. Times are in milliseconds.
+pub type Reason =
+  | too_few_replies(Int)
+  | split_vote
+  | too_few_reservations(Int)
+  | too_few_confirmations(Int)
+
+// How a read, a write or a sale went. Times are in milliseconds.
 pub data Outcome {
   errand: Errand,
   operation: Operation,
@@ -214,6 +219,10 @@ fn Simulation.time_out(edit self, operation: Size) {
 }
 
 fn reason_to_retry(operation: Operation) -> Reason {
+  if operation.phase is :reserving(_) {
+    return :too_few_reservations(client.count_agreed(operation.stances))
+  }
+
   if operation.phase is :storing(_) {
     return :too_few_confirmations(operation.confirmed.count(has => has))
   }
@@ -227,27 +236,30 @@ fn Simulation.act(edit self, operation: Size, action: Action) {
   proved require match action {
     :wait => is_tended(self, operation)
     :send => @cluster.operations[operation].request() is not none
+    :cancel => @cluster.operations[operation].phase is :unreserved(_)
     :finish => @cluster.operations[operation].request() is none
   }
 
   claim is_tended(self, operation) and keeps_others(old self, self, operation)
 
+  if action is :send | :cancel {
+    for archive in 0..@scenario.partners.size {
+      invariant keeps_others(old self, self, operation)
+
+      link = Link { operation, archive }
+      ticket = @cluster.send_request(operation, archive)
+      @schedule(@arrival_time(link), :request_arrives(link, ticket))
+    }
+  }
+
   match action {
     :wait => {}
     :send => {
-      for archive in 0..@scenario.partners.size {
-        invariant keeps_others(old self, self, operation)
-
-        link = Link { operation, archive }
-        ticket = @cluster.send_request(operation, archive)
-        @schedule(@arrival_time(link), :request_arrives(link, ticket))
-      }
-
       deadline = tally.add(@now, @scenario.timeout)
       @progress[operation].deadline = deadline
       @schedule(deadline, :timer(operation))
     }
-    :finish => {
+    :cancel | :finish => {
       @progress[operation].deadline = none
       @progress[operation].end = @now
     }

@@ -1,4 +1,4 @@
-import ./client { Goal, Task }
+import ./client { Goal, Sale, Task }
 import ./drawn { Lying }
 import ./liar { Conduct }
 import ./messages { Reply, Request }
@@ -63,6 +63,23 @@ test "an overlapping write forces a reader to read again" {
   expect reader.operation.phase is :answered(answer) and answer.history == ["Aelst"]
 }
 
+fn sale(seller: Str, buyer: Str) -> Goal { :sell(Sale { seller, buyer }) }
+
+test "a sale takes three round trips, and a rival that it beat cancels" {
+  outcomes = run(
+    five([
+      errand(0, "Ann", :write(["Aelst"])),
+      errand(100, "Ann", sale("Aelst", "Okafor")),
+      errand(105, "Cho", sale("Aelst", "Duarte")),
+    ]),
+    1,
+  )
+  expect outcomes.map(outcome => outcome.end) == [40, 160, 145]
+  expect outcomes[1].operation.phase is :written(draft)
+    and draft.revision.history == ["Aelst", "Okafor"]
+  expect outcomes[2].operation.phase is :unreserved(_)
+}
+
 // The tests below judge random scenarios by their times and histories alone, and don't rely on the
 // cluster's own judging.
 
@@ -115,6 +132,7 @@ test "one at a time, it behaves like a single honest archive" (seed: Int) {
         expect outcome.operation.phase is :written(draft)
           and draft.revision.stamp.number == record.0
       }
+      :sell(_) => panic("no sales are drawn yet")
     }
   }
 }
