@@ -12,7 +12,8 @@ import ./scenario { Scenario }
 import ./simulation { Outcome }
 import ./tally
 
-// Simulates researchers who read and write ownership histories at archives that may lie.
+// Simulates researchers who read and write ownership histories, and record sales, at archives that
+// may lie.
 data Options {
   file: cli.File?,  // the scenario, which is otherwise read from standard input
   seed: Int = 1,    // decides the delays, and when erratic archives lie

@@ -1,6 +1,6 @@
 // Reads a scenario from its text. README.md describes the lines.
 import unicode
-import ./client { Goal, Rounds, Task }
+import ./client { Goal, Rounds, Sale, Task }
 import ./liar { Conduct }
 import ./quorum { Quorums }
 import ./revision { Number }
@@ -82,7 +82,7 @@ table usage(keyword: Str) -> Str {
   "rounds"   => "rounds COUNT"
   "liar"     => "liar ARCHIVE, and then forges OWNER, inflates NUMBER, stale, silent, refuses or erratic"
   "delay"    => "delay MS or delay MS..MS, and then at most two names"
-  "at"       => "at MS NAME reads ARTWORK, or at MS NAME writes ARTWORK = OWNER > OWNER..."
+  "at"       => "at MS NAME, and then reads ARTWORK, writes ARTWORK = OWNER > OWNER... or sells ARTWORK = SELLER > BUYER"
   else       => "archives, tolerate, liar, delay, timeout, rounds or at"
 }
 
@@ -135,18 +135,26 @@ fn read_task(verb: Str, rest: Str) -> Task {
   }
 
   (title, owners) = rest.cut('=')
-  goal: Goal = match (verb, owners) {
-    ("reads", none) => :read
-    ("writes", some(listed)) => :write(listed.split('>').map(owner => "{owner.trim()}"))
+  names: List<Text> = match (verb, owners) {
+    ("reads", none) => []
+    ("writes" | "sells", some(listed)) => listed.split('>').map(owner => "{owner.trim()}")
     else => fail expected(usage("at"))
   }
 
   if title.is_blank() { fail Problem { message: "the artwork has no title" } }
-  if goal is :write(history) and history.any(owner => owner.is_empty()) {
-    fail Problem { message: "an owner has no name" }
+  if names.any(owner => owner.is_empty()) { fail Problem { message: "an owner has no name" } }
+  goal: Goal = match verb {
+    "reads" => :read
+    "writes" => :write(names)
+    else => :sell(read_sale(names))
   }
 
   Task { artwork: title.trim(), goal }
+}
+
+fn read_sale(owners: [Text]) -> Sale {
+  if owners is [seller, buyer] and seller != buyer { return Sale { seller, buyer } }
+  fail Problem { message: "a sale names two different owners, as in SELLER > BUYER" }
 }
 
 fn Parser.finish(self) -> Scenario {

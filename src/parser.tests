@@ -26,6 +26,7 @@ test "every kind of line" {
     rounds 2
     at 5 Ann writes Study #2: Dusk = Van Aelst>Moreau
     at 0 Ben reads   Study #2:  Dusk
+    at 9 Cho sells Dusk = Van  Aelst>Okafor
     """)
   expect scenario == Scenario {
     partners: [
@@ -43,6 +44,11 @@ test "every kind of line" {
         task: Task { artwork: "Study #2: Dusk", goal: :write(["Van Aelst", "Moreau"]) },
       },
       Errand { start: 0, researcher: "Ben", task: Task { artwork: "Study #2: Dusk", goal: :read } },
+      Errand {
+        start: 9,
+        researcher: "Cho",
+        task: Task { artwork: "Dusk", goal: :sell(Sale { seller: "Van Aelst", buyer: "Okafor" }) },
+      },
     ],
     delays: [
       DelayRule { delay: Delay { low: 1, high: 9 }, parties: [] },
@@ -91,6 +97,22 @@ test complaint_about_line {
   "at 0 Ann reads \u{1b}[2J"       => "3: the line has a control character"
 }
 
+fn complaint_about_sale(rest: Str) -> Text { complaint_about_line("at 0 Ann sells {rest}") }
+
+const not_two = "3: a sale names two different owners, as in SELLER > BUYER"
+
+test complaint_about_sale {
+  "Dusk = Aelst > aelst"           => "none"
+  "Dusk = Aelst"                   => not_two
+  "Dusk = Aelst > Moreau > Okafor" => not_two
+  "Dusk = Van Aelst>Van   Aelst"   => not_two
+  "Dusk = Aelst >"                 => "3: an owner has no name"
+  "Dusk = > Aelst"                 => "3: an owner has no name"
+  "Dusk"                           => "3: expected {usage("at")}"
+  "= Aelst > Moreau"               => "3: the artwork has no title"
+  "E=mc2 = Aelst > Moreau"         => "3: a title or an owner can't contain ="
+}
+
 // What a title may be made of, with everything that means something elsewhere in a line.
 table Piece | text: Str {
   word      | "Dusk"
@@ -111,6 +133,8 @@ test "a title is written as it's read, or is refused by both" (pieces: List<Piec
   as_read = task_of("at 0 Ben reads {title}")
   expect task_of("at 0 Ann writes {title} = Aelst > Moreau")
     == as_read.map(task => Task { ..task, goal: :write(["Aelst", "Moreau"]) })
+  expect task_of("at 0 Ann sells {title} = Aelst > Moreau")
+    == as_read.map(task => Task { ..task, goal: :sell(Sale { seller: "Aelst", buyer: "Moreau" }) })
 }
 
 // A scenario with every kind of instruction.
@@ -126,6 +150,7 @@ const instructions: List<Text> = [
   "timeout 70",
   "rounds 2",
   "at 0 Ann writes Dusk = Van Aelst > Moreau",
+  "at 5 Cho sells Dusk = Moreau > De Wit",
   "at 9 Ben reads Harbour at Dusk",
 ]
 

@@ -1,4 +1,5 @@
 // What the command prints: each answer, with its supporters and dissenters.
+import ./client { Goal, Phase }
 import ./cluster { Deception }
 import ./liar { Conduct }
 import ./revision { Number, Revision }
@@ -39,9 +40,8 @@ pub fn describe_outcome(partners: [Partner], outcome: Outcome) -> Text {
 
   errand = outcome.errand
   operation = outcome.operation
-  verb = if errand.task.goal is :read { "reads" } else { "writes" }
-  var text =
-    "{errand.researcher} {verb} {errand.task.artwork} ({errand.start} to {outcome.end} ms)\n"
+  var text = "{errand.researcher} {verb(errand.task.goal)} {errand.task.artwork} ({errand.start} to {outcome.end} ms)\n"
+  if errand.task.goal is :sell(sale) { text += row("sale", "{sale.seller} > {sale.buyer}") }
   for retry in outcome.retries {
     match retry.reason {
       :too_few_replies(heard) =>
@@ -58,8 +58,18 @@ pub fn describe_outcome(partners: [Partner], outcome: Outcome) -> Text {
   )
   text += describe_vote(partners, operation.reports, believed)
   if outcome.deception is some(deception) { text += row("DECEIVED", explain(deception)) }
-  if errand.task.goal is :write(_) { text += describe_storing(partners, outcome) }
+  if errand.task.goal is :sell(_) and operation.phase.plan() is not none {
+    text += describe_reserving(partners, outcome)
+  }
+
+  if errand.task.goal is not :read { text += describe_storing(partners, outcome) }
   text
+}
+
+table verb(goal: Goal) -> Str {
+  :read     => "reads"
+  :write(_) => "writes"
+  :sell(_)  => "sells"
 }
 
 table explain(deception: Deception) -> Str {
@@ -125,14 +135,35 @@ table ordinal_suffix(tens: Int, ones: Int) -> Str {
   _ | _ => "th"
 }
 
+fn describe_reserving(partners: [Partner], outcome: Outcome) -> Text {
+  require partners.size == outcome.operation.quorums.archives
+
+  var text = ""
+  for retry in outcome.retries {
+    if retry.reason is :too_few_reservations(count) {
+      text += row("retried", "at {retry.time} ms, as only {count} had reserved")
+    }
+  }
+
+  var reservers = List<Text>(), refusers = List<Text>()
+  for at, stance in outcome.operation.stances {
+    match stance {
+      :agreed => reservers.push(partners[at].name)
+      :refused => refusers.push(partners[at].name)
+      :unheard => {}
+    }
+  }
+
+  text += row("reserved", list(reservers))
+  if not refusers.is_empty() { text += row("refused", list(refusers)) }
+  text
+}
+
 fn describe_storing(partners: [Partner], outcome: Outcome) -> Text {
   require partners.size == outcome.operation.quorums.archives
 
   operation = outcome.operation
-  draft = operation.phase.draft() else {
-    is_last = operation.phase is :out_of_numbers(_)
-    return row("wrote", if is_last { "nothing, as there's no higher number" } else { "nothing" })
-  }
+  draft = operation.phase.draft() else return row("wrote", explain_nothing(operation.phase))
 
   var text = ""
   for retry in outcome.retries {
@@ -152,6 +183,20 @@ fn describe_storing(partners: [Partner], outcome: Outcome) -> Text {
     text
       + row("sent", describe(draft.revision))
       + row("confirmed", "{list(confirmers)} (no quorum, so readers may or may not see it)")
+  }
+}
+
+fn explain_nothing(phase: Phase) -> Text {
+  match phase {
+    :out_of_numbers(_) => "nothing, as there's no higher number"
+    :not_the_owner(believed) => if believed.history.last() is some(owner) {
+      "nothing, as the last owner is {owner}"
+    } else {
+      "nothing, as no owner is on record"
+    }
+    :unreserved(draft) =>
+      "nothing, as too few archives reserved revision {draft.revision.stamp.number}"
+    else => "nothing"
   }
 }
 

@@ -87,6 +87,41 @@ test "too many liars can use up the numbers" {
     """)
 }
 
+test "a sale stops where a write would, before it looks at the last owner" {
+  lies = "liar A inflates {Int.max_value()}\nliar B inflates {Int.max_value()}"
+  expect last_outcome("{lies}\nat 0 Ann sells Dusk = Aelst > Moreau").ends_with("""
+      DECEIVED    nobody had written that revision
+      wrote       nothing, as there's no higher number
+
+    """)
+}
+
+test "a revision with no owners has none on record" {
+  lies = "liar A inflates 9\nliar B inflates 9"
+  expect last_outcome("{lies}\nat 0 Ann sells Dusk = Aelst > Moreau")
+    .ends_with("  wrote       nothing, as no owner is on record\n")
+}
+
+test "each of a sale's steps shows its own retries, and DECEIVED comes before the reserving" {
+  lies = "liar A forges Ripley\nliar A inflates 9\nliar B forges Ripley\nliar B inflates 9"
+  expect last_outcome("{lies}\ntimeout 15\nat 0 Ann sells Dusk = Ripley > Moreau") == """
+    Ann sells Dusk (0 to 60 ms)
+      sale        Ripley > Moreau
+      read again  at 15 ms, as only 0 had replied
+      found       revision 9: Ripley
+      supporters  A, B
+      dissenters  C, D, with no record
+      not heard   E
+      DECEIVED    nobody had written that revision
+      retried     at 35 ms, as only 0 had reserved
+      reserved    A, B, C, D
+      sent again  at 55 ms, as only 0 had confirmed
+      wrote       revision 10: Ripley > Moreau
+      confirmed   A, B, C, D
+
+    """
+}
+
 test "too many stale archives can hide a completed write" {
   writes = "at 0 Ann writes Dusk = Aelst\nat 100 Ann writes Dusk = Moreau"
   lies = "liar A stale\nliar B stale\ndelay 900 Ann E\ndelay 50 Ben C"
