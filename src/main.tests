@@ -9,7 +9,7 @@ const overlap: Str = embed "../examples/overlap.txt"
 const busy: Str = embed "../examples/busy.txt"
 const too_many: Str = embed "../examples/too-many.txt"
 
-fn with_tool(scene: fn()) {
+pub fn with_tool(scene: fn()) {
   scenarios.run(main, autostart: false, files: [("forger", forger), ("busy", busy)], scene)
 }
 
