@@ -1,6 +1,6 @@
 // Random scenarios, for the tests of other modules.
 import random { Rng }
-import ./client { Task }
+import ./client { Sale, Task }
 import ./liar { Conduct }
 import ./quorum { Quorums }
 import ./revision { History }
@@ -73,6 +73,31 @@ pub fn quiet(seed: Int, lying: Lying) -> Scenario {
   Scenario { ..draw(seed, lying, 1000), timeout: 400, max_rounds: 1 }
 }
 
+// There are so few that a seller is often the last owner. Liars forge Ripley too.
+pub const dealers: List<Text> = ["Moreau", "Okafor", "Ripley"]
+
+// The same scenario, in which most writes have become sales, and half of the liars refuse. It's
+// spread over three times as long, so that many sales have a rival and many don't.
+pub fn with_sales(take scenario: Scenario, seed: Int) -> Scenario {
+  var rng = random.stream(seed, 2)
+  for edit partner in scenario.partners {
+    if edit partner.conduct is some(lies) { lies.is_refusing = rng.chance(0.5) }
+  }
+
+  for at, edit errand in scenario.errands {
+    errand.start *= 3
+    seller = rng.below(3)
+    if at < 2 or rng.chance(0.08) {
+      errand.task.goal = :write(["{at}", dealers[seller]])
+    } else if errand.task.goal is :write(_) or rng.chance(0.5) {
+      buyer = (seller + 1 + rng.below(2)) % 3
+      errand.task.goal = :sell(Sale { seller: dealers[seller], buyer: dealers[buyer] })
+    }
+  }
+
+  scenario
+}
+
 fn history(position: Int, edit rng: Rng) -> History {
   if rng.chance(0.6) { ["{position}"] } else { ["Van Aelst", "Moreau"] }
 }
@@ -127,6 +152,7 @@ fn lies_as_text(lies: Conduct) -> List<Text> {
   if lies.inflated_number is some(number) { told.push("inflates {number}") }
   if lies.is_stale { told.push("stale") }
   if lies.is_silent { told.push("silent") }
+  if lies.is_refusing { told.push("refuses") }
 
   // A liar needs a line, and this one changes nothing if it has no lie to tell.
   if lies.is_erratic or told.is_empty() { told.push("erratic") }

@@ -304,9 +304,18 @@ fn rivalry(said: Revision, shown: [Revision?]) -> Text {
 fn expect_shown(block: Str, names: [Text], account: Account) {
   rows = rows_of(block)
   errand = account.errand
-  verb = if errand.task.goal is :read { "reads" } else { "writes" }
+  verb = match errand.task.goal {
+    :read => "reads"
+    :write(_) => "writes"
+    :sell(_) => "sells"
+  }
+
   expect block.lines()[0]
     == "{errand.researcher} {verb} {errand.task.artwork} ({errand.start} to {account.end} ms)"
+
+  if errand.task.goal is :sell(sale) {
+    expect rows[0] == Row { label: "sale", content: "{sale.seller} > {sale.buyer}" }
+  }
 
   answer: Text = account.believed.map(believed => in_words(believed)) else "cannot tell"
   expect contents(rows, ["answer", "found"]) == [answer]
@@ -322,18 +331,35 @@ fn expect_shown(block: Str, names: [Text], account: Account) {
     expect alarms.is_empty()
   }
 
+  expect_reserving_shown(rows, names, account)
   expect_storing_shown(rows, names, account)
+}
+
+fn listed(names: [Text], archives: [Size]) -> Text {
+  if archives.is_empty() { "none" } else { archives.sorted().map(at => names[at]).join(", ") }
+}
+
+fn expect_reserving_shown(rows: [Row], names: [Text], account: Account) {
+  var due = List<Text>()
+  if account.proposed is not none { due.push("reserved {listed(names, account.reservers)}") }
+  if not account.refusers.is_empty() { due.push("refused {listed(names, account.refusers)}") }
+  expect rows
+      .filter(row => row.label is "reserved" | "refused")
+      .map(row => "{row.label} {row.content}")
+    == due
 }
 
 fn expect_repeats_shown(block: Str, given: Scenario, account: Account) {
   shown = rows_of(block)
-    .filter(row => row.label.ends_with(" again"))
+    .filter(row => row.label is "read again" | "retried" | "sent again")
     .map(row => "{row.label} {row.content}")
   expect shown == account.repeats.map(repeat => repeat_in_words(given, repeat))
 }
 
 fn repeat_in_words(given: Scenario, repeat: Repeat) -> Text {
-  if repeat.is_storing {
+  if repeat.step == :reserving {
+    "retried at {repeat.time} ms, as only {repeat.count} had reserved"
+  } else if repeat.step == :storing {
     "sent again at {repeat.time} ms, as only {repeat.count} had confirmed"
   } else if model.is_quorum(given, repeat.count) {
     "read again at {repeat.time} ms, as the replies settled nothing"
@@ -346,12 +372,7 @@ fn expect_storing_shown(rows: [Row], names: [Text], account: Account) {
   shown = rows
     .filter(row => row.label is "wrote" | "sent" | "confirmed")
     .map(row => "{row.label} {row.content}")
-  confirmers: Text = if account.confirmers.is_empty() {
-    "none"
-  } else {
-    account.confirmers.sorted().map(at => names[at]).join(", ")
-  }
-
+  confirmers = listed(names, account.confirmers)
   match account.sent {
     some(sent) if account.is_complete => {
       expect shown == ["wrote {in_words(sent)}", "confirmed {confirmers}"]
@@ -363,18 +384,27 @@ fn expect_storing_shown(rows: [Row], names: [Text], account: Account) {
       ]
     }
     none if account.errand.task.goal is :read => { expect shown.is_empty() }
-    none if account.believed is none => { expect shown == ["wrote nothing"] }
-    none => {
-      expect shown == ["wrote nothing, as there's no higher number"]
-    }
+    none => { expect shown == ["wrote nothing{excuse(account)}"] }
   }
+}
+
+fn excuse(account: Account) -> Text {
+  believed = account.believed else return ""
+  if account.proposed is some(proposed) {
+    return ", as too few archives reserved revision {proposed.stamp.number}"
+  }
+
+  if believed.stamp.number == Int.max_value() { return ", as there's no higher number" }
+  owner = believed.history.last() else return ", as no owner is on record"
+  ", as the last owner is {owner}"
 }
 
 test "what's printed is what the archives sent, and only a deception gives the exit code 1" (
   seed: Int,
 ) with scenarios {
   has_too_many = each(false, true)
-  given = drawn.busy(seed, each(Lying.all), has_too_many)
+  var given = drawn.busy(seed, each(Lying.all), has_too_many)
+  if each(false, true) { given = drawn.with_sales(given, seed) }
   accounts = model.replay(given, simulation.watch(given, seed))
   is_deceived = accounts.any(account => account.believed_a_forgery or account.missed_a_write())
   names = given.partners.map(partner => partner.name)

@@ -6,19 +6,30 @@ import ./scenario { Errand, Scenario }
 
 // What the clients saw of a run, in order. An operation's id is its position among those that
 // began.
-pub type Sighting = began(Errand) | arrived(Arrival) | timer(time: Int, operation: Size)
+pub type Sighting =
+  | began(Errand)
+  | arrived(Arrival)
+  | timer(time: Int, operation: Size)
+  | cancellation(operation: Size, archive: Size)
+
 pub data Arrival { time: Int, operation: Size, archive: Size, reply: Reply }
 
-// A time when a client should have tried again, and how many had replied or confirmed by then.
-pub data Repeat { time: Int, is_storing: Bool, count: Int }
+// A time when a client should have tried again, and how many had replied, reserved or confirmed by
+// then.
+pub data Repeat { time: Int, step: Step, count: Int }
+pub type Step = reading | reserving | storing
 
-// What should have come of one read or write.
+// What should have come of one read, write or sale.
 pub data Account {
   errand: Errand,
   must_cover: List<Revision>,  // The writes of this artwork that had completed when it began.
   votes: List<Revision?>,
   believed: Revision? = none,
   believed_a_forgery: Bool = false,
+  proposed: Revision? = none,  // What a sale asked to reserve a number for.
+  reservers: List<Size> = [],
+  refusers: List<Size> = [],
+  canceled_at: List<Size> = [],
   sent: Revision? = none,
   confirmers: List<Size> = [],
   is_complete: Bool = false,
@@ -54,6 +65,7 @@ pub fn replay(scenario: Scenario, sightings: [Sighting]) -> List<Account> {
       // With no delay, the reply to a repeated request arrives in the same millisecond, but after
       // it.
       :timer(time, operation) => accounts[operation].wait_until(scenario, time + 1)
+      :cancellation(operation, archive) => accounts[operation].canceled_at.push(archive)
     }
   }
 
@@ -74,10 +86,29 @@ pub fn is_older(one: Revision, other: Revision) -> Bool {
 fn Account.wait_until(edit self, scenario: Scenario, time: Int) {
   while @last_request + scenario.timeout < min(time, @end) {
     @last_request += scenario.timeout
-    is_storing = @sent is not none
-    count = if is_storing { @confirmers.size } else { @votes.count(vote => vote is not none) }
-    @repeats.push(Repeat { time: @last_request, is_storing, count })
+    count = match @step() {
+      :reading => @votes.count(vote => vote is not none)
+      :reserving => @reservers.size
+      :storing => @confirmers.size
+    }
+
+    @repeats.push(Repeat { time: @last_request, step: @step(), count })
   }
+}
+
+// The last step that began.
+pub fn Account.step(self) -> Step {
+  if @sent is not none { :storing } else if @proposed is not none { :reserving } else { :reading }
+}
+
+fn Account.begin_step(edit self, scenario: Scenario, time: Int) {
+  @last_request = time
+  @end = time + patience(scenario)
+}
+
+fn Account.finish(edit self, time: Int) {
+  @is_finished = true
+  @end = time
 }
 
 fn Account.hear(edit self, scenario: Scenario, arrival: Arrival, sent_so_far: Set<Revision>) {
@@ -89,23 +120,39 @@ fn Account.hear(edit self, scenario: Scenario, arrival: Arrival, sent_so_far: Se
       believed = winner(scenario, @votes.filter_map(vote => vote)) else return
       @believed = believed
       @believed_a_forgery = not is_blank(believed) and not sent_so_far.has(believed)
-      if @errand.task.goal is :write(history) and believed.stamp.number < Int.max_value() {
-        stamp = Stamp { number: believed.stamp.number + 1, write: arrival.operation }
-        @sent = Revision { stamp, history }
-        @last_request = arrival.time
-        @end = arrival.time + patience(scenario)
+      if believed.stamp.number == Int.max_value() { return @finish(arrival.time) }
+      stamp = Stamp { number: believed.stamp.number + 1, write: arrival.operation }
+      match @errand.task.goal {
+        :write(history) => @sent = Revision { stamp, history }
+        :sell(sale) if believed.history.last() == sale.seller => @proposed = Revision {
+          stamp,
+          history: believed.history + [sale.buyer],
+        }
+        else => return @finish(arrival.time)
+      }
+
+      @begin_step(scenario, arrival.time)
+    }
+    :agreed | :refused => if @step() == :reserving {
+      if arrival.reply == :agreed {
+        _ = @reservers.push_unique(arrival.archive)
       } else {
-        @is_finished = true
-        @end = arrival.time
+        _ = @refusers.push_unique(arrival.archive)
+      }
+
+      @refusers = @refusers.filter(archive => not @reservers.has(archive))
+      if is_quorum(scenario, @reservers.size) {
+        @sent = @proposed
+        @begin_step(scenario, arrival.time)
+      } else if not is_quorum(scenario, scenario.partners.size - @refusers.size) {
+        @finish(arrival.time)
       }
     }
-    :agreed | :refused => panic("nothing reserves a number yet")
     :stored => {
       _ = @confirmers.push_unique(arrival.archive)
       if is_quorum(scenario, @confirmers.size) {
         @is_complete = true
-        @is_finished = true
-        @end = arrival.time
+        @finish(arrival.time)
       }
     }
   }

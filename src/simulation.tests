@@ -117,7 +117,8 @@ test "nobody is deceived when many researchers read and write at once" (seed: In
 }
 
 test "one at a time, it behaves like a single honest archive" (seed: Int) {
-  scenario = drawn.quiet(seed, each(Lying.all))
+  var scenario = drawn.quiet(seed, each(Lying.all))
+  if each(false, true) { scenario = drawn.with_sales(scenario, seed) }
   var model = Map<Text, (Int, List<Text>)>()
   for outcome in run(scenario, seed) {
     edit record = model.get_or_insert(outcome.errand.task.artwork, (0, []))
@@ -132,7 +133,13 @@ test "one at a time, it behaves like a single honest archive" (seed: Int) {
         expect outcome.operation.phase is :written(draft)
           and draft.revision.stamp.number == record.0
       }
-      :sell(_) => panic("no sales are drawn yet")
+      :sell(sold) => if record.1.last() == sold.seller {
+        record = (record.0 + 1, record.1 + [sold.buyer])
+        expect outcome.operation.phase is :written(draft)
+          and (draft.revision.stamp.number, draft.revision.history) == record
+      } else {
+        expect outcome.operation.phase is :not_the_owner(_)
+      }
     }
   }
 }
@@ -174,11 +181,11 @@ test "the busy scenarios do reach the hard cases" {
 }
 
 // Steps through a run, and works out for itself what each archive has to reply: an honest one from
-// the stores that have reached it, and a liar from the conduct that the scenario gives it.
+// the requests that have reached it, and a liar from the conduct that the scenario gives it.
 pub fn watch(scenario: Scenario, seed: Int) -> List<Sighting> {
   var simulation = Simulation(scenario, seed), sightings = List<Sighting>()
   var liars = scenario.partners.map(partner => partner.conduct.map(conduct => Liar(conduct)))
-  var records = Map<(Size, Text), Revision>(), on_the_way = Map<Ticket, Reply>()
+  var received = Map<(Size, Text), Received>(), on_the_way = Map<Ticket, Reply>()
   while simulation.agenda.pop(comes_first) is some(entry) {
     simulation.now = entry.time
     var made: Reply? = none
@@ -186,11 +193,14 @@ pub fn watch(scenario: Scenario, seed: Int) -> List<Sighting> {
       :begin(at) => sightings.push(:began(scenario.errands[at]))
       :request_arrives(link, ticket) => {
         request = simulation.cluster.requests[ticket].body
+        if request is :cancel(_, _) { sightings.push(:cancellation(link.operation, link.archive)) }
         if edit liars[link.archive] is some(liar) {
           var coins = copy simulation.rng
           made = liar.handle(request, edit coins)
         } else {
-          made = reply_honestly(edit records, link.archive, request)
+          artwork = simulation.cluster.operations[link.operation].task.artwork
+          made = received.get_or_insert((link.archive, artwork), Received {})
+            .reply_honestly(link.operation, request)
         }
       }
       :reply_arrives(link, ticket) => {
@@ -214,17 +224,37 @@ pub fn watch(scenario: Scenario, seed: Int) -> List<Sighting> {
   sightings
 }
 
-fn reply_honestly(
-  edit records: Map<(Size, Text), Revision>,
-  archive: Size,
-  request: Request,
-) -> Reply {
+// What one archive has been sent about one artwork.
+data Received {
+  kept: Revision = Revision.blank(),
+  agreed: List<Agreement> = [],
+  canceled: List<Size> = [],
+}
+
+data Agreement { sale: Size, number: Int }
+
+fn Received.reply_honestly(edit self, operation: Size, request: Request) -> Reply? {
   match request {
-    :ask(artwork) => :report(records.get((archive, artwork)) else Revision.blank())
-    :reserve(_, _) | :cancel(_, _) => panic("nothing reserves a number yet")
-    :store(artwork, sent) => {
-      edit kept = records.get_or_insert((archive, artwork), sent)
-      if model.is_older(kept, sent) { kept = sent }
+    :ask(_) => :report(@kept)
+    :reserve(_, stamp) => {
+      is_held = @agreed.any(
+        other => other.number == stamp.number
+          and other.sale != operation
+          and not @canceled.has(other.sale)
+      )
+      if is_held or @kept.stamp.number >= stamp.number or @canceled.has(operation) {
+        return :refused
+      }
+
+      @agreed.push(Agreement { sale: operation, number: stamp.number })
+      :agreed
+    }
+    :cancel(_, _) => {
+      @canceled.push(operation)
+      none
+    }
+    :store(_, sent) => {
+      if model.is_older(@kept, sent) { @kept = sent }
       :stored
     }
   }
@@ -281,7 +311,8 @@ test "a link's messages take every time that its last line allows, and no other"
 }
 
 test "with any number of liars, each client acts and is judged as the model says" (seed: Int) {
-  scenario = drawn.busy(seed, each(Lying.all), too_many: each(false, true))
+  var scenario = drawn.busy(seed, each(Lying.all), too_many: each(false, true))
+  if each(false, true) { scenario = drawn.with_sales(scenario, seed) }
   accounts = model.replay(scenario, watch(scenario, seed))
   outcomes = run(scenario, seed)
   expect outcomes.map(outcome => outcome.errand) == scenario.errands
@@ -291,6 +322,12 @@ test "with any number of liars, each client acts and is judged as the model says
     expect outcome.operation.reports == account.votes and outcome.end == account.end
     expect phase.believed() == account.believed and phase.draft()?.revision == account.sent
     expect (phase is :written(_)) == account.is_complete
+
+    // A sale that gives up tells each archive once, and no other sale cancels.
+    gave_up = account.step() == :reserving
+    expect (phase is :unreserved(_)) == gave_up
+    expect account.canceled_at.sorted()
+      == List.filled_by(if gave_up { scenario.partners.size } else { 0 }, at => at)
     expect outcome.deception
       == if account.believed_a_forgery {
         :never_written
