@@ -83,15 +83,27 @@ test "a sale takes three round trips, and a rival that it beat cancels" {
 // The tests below judge random scenarios by their times and histories alone, and don't rely on the
 // cluster's own judging.
 
+// A sale may only add its buyer to what it believed, and only if that ends with its seller.
+fn intended_history(outcome: Outcome) -> List<Text>? {
+  match outcome.errand.task.goal {
+    :read => none
+    :write(history) => history
+    :sell(sold) => {
+      before = (try outcome.operation.phase.believed()).history
+      if before.last() == sold.seller { before + [sold.buyer] } else { none }
+    }
+  }
+}
+
 fn expect_no_deception(outcomes: [Outcome]) {
-  writes = outcomes.count(outcome => outcome.errand.task.goal is :write(_))
+  writes = outcomes.count(outcome => outcome.errand.task.goal is not :read)
   for outcome in outcomes {
     believed = outcome.operation.phase.believed() else continue
     peers = outcomes.filter(other => other.errand.task.artwork == outcome.errand.task.artwork)
     expect (believed.stamp.number == 0 and believed.history.is_empty())
       or peers.any(
         writer => writer.errand.start <= outcome.end
-          and writer.errand.task.goal == :write(believed.history)
+          and intended_history(writer) == believed.history
           and writer.operation.phase.draft()?.revision == believed
       )
 
@@ -105,6 +117,7 @@ fn expect_no_deception(outcomes: [Outcome]) {
     if outcome.operation.phase.draft() is some(draft) {
       expect draft.revision.stamp.number == believed.stamp.number + 1
       expect draft.revision.stamp.number <= writes
+      expect draft.revision.history == intended_history(outcome)
     }
 
     expect outcome.deception is none
@@ -112,7 +125,8 @@ fn expect_no_deception(outcomes: [Outcome]) {
 }
 
 test "nobody is deceived when many researchers read and write at once" (seed: Int) {
-  scenario = drawn.busy(seed, each(Lying.all))
+  var scenario = drawn.busy(seed, each(Lying.all))
+  if each(false, true) { scenario = drawn.with_sales(scenario, seed) }
   expect_no_deception(run(scenario, seed))
 }
 
@@ -178,6 +192,99 @@ test "the busy scenarios do reach the hard cases" {
   expect outcomes.any(outcome => outcome.operation.phase is :unconfirmed(_))
   expect 2 * outcomes.count(outcome => outcome.operation.phase.believed() is not none)
     > outcomes.size
+}
+
+fn busy_sales(seed: Int, lying: Lying) -> Scenario {
+  drawn.with_sales(drawn.busy(seed, lying), seed)
+}
+
+fn is_sale(outcome: Outcome) -> Bool { outcome.errand.task.goal is :sell(_) }
+
+test "no two sales of an artwork send the same number" (seed: Int) {
+  var sent = Set<(Text, Int)>()
+  for outcome in run(busy_sales(seed, each(Lying.all)), seed) {
+    if is_sale(outcome) and outcome.operation.phase.draft() is some(draft) {
+      expect sent.add((outcome.errand.task.artwork, draft.revision.stamp.number))
+    }
+  }
+}
+
+// A drawn `writes` line has a first owner of its own, so a history shows which one it grew from.
+test "a written sale is in every later answer, unless an unfinished or later write replaced it" (
+  seed: Int,
+) {
+  outcomes = run(busy_sales(seed, each(Lying.all)), seed)
+  for sold in outcomes.filter(outcome => is_sale(outcome)) {
+    :written(draft) = sold.operation.phase else continue
+    history = draft.revision.history
+    peers = outcomes.filter(other => other.errand.task.artwork == sold.errand.task.artwork)
+    for later in peers.filter(other => other.errand.start > sold.end) {
+      answer = later.operation.phase.believed()?.history else continue
+      expect answer.first_items(history.size) == history
+        or peers.any(
+          writer => writer.errand.task.goal is :write(written)
+            and written[0] == answer[0]
+            and not (writer.operation.phase is :written(_) and writer.end < sold.errand.start)
+        )
+    }
+  }
+}
+
+test "once a busy spell is over, neither liars nor sales that gave up block a sale" (seed: Int) {
+  var scenario = busy_sales(seed, each(Lying.all))
+  scenario.delays.push(fixed_delay(5, ["Zoe"]))
+  scenario.errands.push(errand(100_000, "Zoe", :read))
+  :answered(answer) = run(scenario, seed)[40].operation.phase else panic("there was no answer")
+  owner = answer.history.last() else return
+  scenario.errands.push(errand(200_000, "Zoe", sale(owner, "Duarte")))
+  seller = run(scenario, seed)[41]
+  expect seller.operation.phase is :written(draft)
+    and draft.revision.history == answer.history + ["Duarte"]
+  expect seller.retries.is_empty()
+}
+
+// Cho asks again every 20 ms, so her cancellation often overtakes her last requests.
+test "a sale isn't blocked by one that gave up, in whatever order its messages arrived" {
+  var scenario = Scenario {
+    ..five([
+      errand(0, "Ann", :write(["Aelst"])),
+      errand(100, "Cho", sale("Aelst", "Duarte")),
+      errand(9000, "Ann", sale("Aelst", "Okafor")),
+    ]),
+    timeout: 20,
+  }
+
+  scenario.delays.push(DelayRule { delay: Delay { low: 0, high: 120 }, parties: ["Cho"] })
+  var gave_up = 0
+  for seed in 0..500 {
+    outcomes = run(scenario, seed)
+    if outcomes[1].operation.phase is :unreserved(_) {
+      gave_up += 1
+      expect outcomes[2].operation.phase is :written(_)
+    }
+  }
+
+  expect gave_up >= 20
+}
+
+test "the busy scenarios with sales do reach the hard cases" {
+  lying = each(Lying.all)
+  sales = List
+    .filled_by(20, seed => run(busy_sales(seed, lying), seed))
+    .flat_map(run => run)
+    .filter(outcome => is_sale(outcome))
+  expect sales.count(outcome => outcome.operation.phase is :written(_)) >= 20
+  expect sales.any(outcome => outcome.operation.phase is :unconfirmed(_))
+  expect sales.any(
+    outcome => outcome.retries.any(retry => retry.reason is :too_few_reservations(_))
+  )
+  for was_refused in [false, true] {
+    expect sales.any(
+      outcome => outcome.operation.phase is :unreserved(_)
+        and was_refused
+          == (client.count_willing(outcome.operation.stances) < outcome.operation.quorums.needed())
+    )
+  }
 }
 
 // Steps through a run, and works out for itself what each archive has to reply: an honest one from
