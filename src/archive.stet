@@ -9,9 +9,20 @@ pub type Archive {
   // A cancellation can overtake its sale's request, which would then hold the number for good.
   canceled: Set<(Text, Stamp)>,
 }
+  // A sale that has canceled holds nothing, whichever of its messages came first.
+  claim every artwork: Text {
+    every stamp: Stamp {
+      if @canceled.has((artwork, stamp)) { @holders.get((artwork, stamp.number)) != stamp.write }
+    }
+  }
 
 pub fn Archive.new() -> Archive {
   claim every artwork: Text { result.current(artwork) == Revision.blank() }
+  claim every artwork: Text {
+    every stamp: Stamp {
+      result.holder(artwork, stamp.number) is none and not result.is_canceled(artwork, stamp)
+    }
+  }
 
   Archive { records: Map(), holders: Map(), canceled: Set() }
 }
@@ -49,6 +60,25 @@ pub fn Archive.handle(edit self, request: Request) -> Reply? {
       or request == :store(artwork, @current(artwork))
   }
 
+  // A number is only held for a sale that asked for it, and then until that sale cancels.
+  claim every artwork: Text {
+    every stamp: Stamp {
+      if (old self).holder(artwork, stamp.number) == stamp.write {
+        @holder(artwork, stamp.number) == stamp.write or request == :cancel(artwork, stamp)
+      } else {
+        @holder(artwork, stamp.number) != stamp.write or request == :reserve(artwork, stamp)
+      }
+    }
+  }
+
+  // A cancellation is never forgotten, or made up.
+  claim every artwork: Text {
+    every stamp: Stamp {
+      @is_canceled(artwork, stamp)
+        == ((old self).is_canceled(artwork, stamp) or request == :cancel(artwork, stamp))
+    }
+  }
+
   claim match request {
     :ask(artwork) => result == :report(@current(artwork))
     :reserve(artwork, stamp) => if (old self).can_reserve(artwork, stamp) {
@@ -68,11 +98,11 @@ pub fn Archive.handle(edit self, request: Request) -> Reply? {
       :agreed
     }
     :cancel(artwork, stamp) => {
-      _ = @canceled.add((artwork, stamp))
       if @holder(artwork, stamp.number) == stamp.write {
         _ = @holders.swap_remove((artwork, stamp.number))
       }
 
+      _ = @canceled.add((artwork, stamp))
       none
     }
     :store(artwork, sent) => {

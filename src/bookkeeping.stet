@@ -73,3 +73,20 @@ spec fn keeps_others(before: Simulation, after: Simulation, operation: Int) -> B
       if id != operation and is_tended(before, id) { is_tended(after, id) }
     }
 }
+
+// What was written goes back, sale by sale, to one of the scenario's writes.
+proof fn comes_from_scenario(simulation: Simulation, artwork: Str, revision: Revision) {
+  decreases revision.stamp.number
+  claim if is_within_limit(simulation.scenario)
+      and cluster.was_written(simulation.cluster.operations, artwork, revision) {
+    is_in_scenario(simulation.scenario, artwork, revision)
+  }
+
+  if is_within_limit(simulation.scenario)
+      and simulation.cluster.operations.get(revision.stamp.write) is some(writer)
+      and writer.phase.draft() is some(draft)
+      and draft.revision == revision {
+    cluster.sale_only_adds_its_buyer(simulation.cluster, revision.stamp.write)
+    comes_from_scenario(simulation, artwork, draft.basis)
+  }
+}

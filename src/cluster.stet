@@ -9,7 +9,7 @@ import ./revision { Revision, Stamp }
 import ./tally
 import ./vote
 
-part guarantees
+part guarantees, selling
 
 // Names a message that's on its way.
 pub type Ticket = Int
@@ -65,7 +65,8 @@ pub type Cluster {
           @operations[reply.operation].task.artwork,
           reported,
         ) and is_current(@preceding[reply.operation], reply.archive, reported)
-        :agreed | :refused => false
+        :agreed => has_reserved(@archives[reply.archive], @operations[reply.operation])
+        :refused => true
         :stored => has_stored(@archives[reply.archive], @operations[reply.operation])
       }
     }
@@ -90,6 +91,35 @@ pub type Cluster {
   claim every operation in @operations {
     every at, has_confirmed in operation.confirmed {
       if not @lies[at] and has_confirmed { has_stored(@archives[at], operation) }
+    }
+  }
+
+  // An honest archive that has agreed to a sale holds its number, unless that sale gave up.
+  claim every operation in @operations {
+    every at, stance in operation.stances {
+      if not @lies[at] and stance == :agreed { has_reserved(@archives[at], operation) }
+    }
+  }
+
+  // It holds nothing that no sale asked for, and only takes a sale to have canceled if it gave up.
+  claim every archive in @archives {
+    every artwork: Text {
+      every stamp: Stamp {
+        if archive.holder(artwork, stamp.number) == stamp.write {
+          @operations.get(stamp.write) is some(seller)
+            and is_request_of(seller, :reserve(artwork, stamp))
+        }
+      }
+    }
+  }
+  claim every archive in @archives {
+    every artwork: Text {
+      every stamp: Stamp {
+        if archive.is_canceled(artwork, stamp) {
+          @operations.get(stamp.write) is some(seller)
+            and is_request_of(seller, :cancel(artwork, stamp))
+        }
+      }
     }
   }
 
@@ -151,7 +181,13 @@ pub type Cluster {
 spec fn is_request_of(operation: Operation, request: Request) -> Bool {
   match request {
     :ask(artwork) => artwork == operation.task.artwork
-    :reserve(_, _) | :cancel(_, _) => false
+    :reserve(artwork, stamp) => artwork == operation.task.artwork
+      and operation.task.goal is :sell(_)
+      and operation.phase.plan() is some(draft)
+      and stamp == draft.revision.stamp
+    :cancel(artwork, stamp) => artwork == operation.task.artwork
+      and operation.phase is :unreserved(draft)
+      and stamp == draft.revision.stamp
     :store(artwork, sent) => artwork == operation.task.artwork
       and operation.phase.draft() is some(draft)
       and sent == draft.revision
@@ -163,6 +199,12 @@ spec fn is_current(write: Completed?, archive: Int, reported: Revision) -> Bool 
   if write is some(completed) and completed.confirmed.get(archive) == true {
     not reported.stamp.is_before(completed.revision.stamp)
   }
+}
+
+spec fn has_reserved(archive: Archive, operation: Operation) -> Bool {
+  operation.phase.plan() is some(draft)
+    and (operation.phase is :unreserved(_)
+      or archive.holder(operation.task.artwork, draft.revision.stamp.number) == operation.id)
 }
 
 spec fn has_stored(archive: Archive, operation: Operation) -> Bool {
@@ -409,6 +451,7 @@ pub fn Cluster.time_out(edit self, operation: Size) -> Action {
 
   // A timer loses no reply, whether it has arrived or is on its way.
   claim @operations[operation].reports == (old @operations)[operation].reports
+  claim @operations[operation].stances == (old @operations)[operation].stances
   claim @operations[operation].confirmed == (old @operations)[operation].confirmed
   claim client.is_told((old @operations)[operation], @operations[operation], result)
   claim (result == :wait) == ((old @operations)[operation].request() is none)

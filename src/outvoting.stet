@@ -1,5 +1,6 @@
-// Why the vote is safe: the counting arguments, for any number of archives. Each list here has one
-// place for each archive.
+// Why the vote and a reservation are safe: the counting arguments, for any number of archives. Each
+// list here has one place for each archive.
+import ./client { Stance, count_agreed, count_willing }
 import ./quorum { Quorums }
 import ./revision { Revision, Stamp }
 import ./vote { Report, count_heard, count_newer, count_supporting, is_believable }
@@ -90,6 +91,35 @@ pub proof fn all_honest_are_marked(lies: [Bool], marks: [Bool]) {
 
   last = lies.size - 1
   if last >= 0 { all_honest_are_marked(lies[..last], marks[..last]) }
+}
+
+pub proof fn all_honest_agree(lies: [Bool], stances: [Stance]) {
+  require lies.size == stances.size, every at in 0..lies.size { lies[at] or stances[at] == :agreed }
+  claim count_agreed(stances) >= lies.size - marked(lies)
+
+  last = lies.size - 1
+  if last >= 0 { all_honest_agree(lies[..last], stances[..last]) }
+}
+
+pub proof fn all_honest_are_willing(lies: [Bool], stances: [Stance]) {
+  require lies.size == stances.size,
+    every at in 0..lies.size { lies[at] or stances[at] != :refused }
+  claim count_willing(stances) >= lies.size - marked(lies)
+
+  last = lies.size - 1
+  if last >= 0 { all_honest_are_willing(lies[..last], stances[..last]) }
+}
+
+// If no honest archive agrees to both of two sales, then only the liars can be counted twice.
+pub proof fn only_liars_agree_twice(lies: [Bool], one: [Stance], other: [Stance]) {
+  require lies.size == one.size, lies.size == other.size
+  require every at in 0..lies.size { lies[at] or one[at] != :agreed or other[at] != :agreed }
+  claim count_agreed(one) + count_agreed(other) <= lies.size + marked(lies)
+
+  last = lies.size - 1
+  if last >= 0 {
+    only_liars_agree_twice(lies[..last], one[..last], other[..last])
+  }
 }
 
 // No liar repeats what an honest archive reports.

@@ -46,7 +46,7 @@ pub fn run(scenario: Scenario, seed: Int) -> List<Outcome> {
     every outcome in result { outcome.deception is none }
   }
 
-  // Nor is anyone given a history that the scenario doesn't write for that artwork.
+  // Nor is anyone given a history that the scenario's writes and sales don't make for that artwork.
   claim if is_within_limit(scenario) {
     every outcome in result {
       if outcome.operation.phase.believed() is some(believed) {
@@ -65,6 +65,27 @@ pub fn run(scenario: Scenario, seed: Int) -> List<Outcome> {
     simulation.handle(entry.event)
   }
 
+  prove every operation in simulation.cluster.operations {
+    if is_within_limit(scenario)
+        and cluster.was_written(
+          simulation.cluster.operations,
+          operation.task.artwork,
+          operation.phase.believed() else Revision.blank(),
+        ) {
+      is_in_scenario(
+        scenario,
+        operation.task.artwork,
+        operation.phase.believed() else Revision.blank(),
+      )
+    }
+  } by {
+    comes_from_scenario(
+      simulation,
+      operation.task.artwork,
+      operation.phase.believed() else Revision.blank(),
+    )
+  }
+
   simulation.outcomes()
 }
 
@@ -73,8 +94,29 @@ pub spec fn is_within_limit(scenario: Scenario) -> Bool {
 }
 
 pub spec fn is_in_scenario(scenario: Scenario, artwork: Str, revision: Revision) -> Bool {
-  revision == Revision.blank() or any errand in scenario.errands {
-    errand.task.artwork == artwork and errand.task.goal == :write(revision.history)
+  revision == Revision.blank() or is_made_by(scenario.errands, artwork, revision.history)
+}
+
+// A write gives this history, or a sale makes it from a shorter one that ends with its seller.
+pub spec fn is_made_by(errands: [Errand], artwork: Str, history: [Text]) -> Bool {
+  is_written_by(errands, artwork, history)
+    or (history.size >= 2
+      and is_sold_by(errands, artwork, history[history.size - 2], history[history.size - 1])
+      and is_made_by(errands, artwork, history[..history.size - 1]))
+}
+
+spec fn is_written_by(errands: [Errand], artwork: Str, history: [Text]) -> Bool {
+  any errand in errands {
+    errand.task.artwork == artwork and errand.task.goal is :write(given) and given == history
+  }
+}
+
+spec fn is_sold_by(errands: [Errand], artwork: Str, seller: Str, buyer: Str) -> Bool {
+  any errand in errands {
+    errand.task.artwork == artwork
+      and errand.task.goal is :sell(sale)
+      and sale.seller == seller
+      and sale.buyer == buyer
   }
 }
 
