@@ -86,6 +86,7 @@ proof fn comes_from_scenario(simulation: Simulation, artwork: Str, revision: Rev
       and simulation.cluster.operations.get(revision.stamp.write) is some(writer)
       and writer.phase.draft() is some(draft)
       and draft.revision == revision {
+    // If it's a sale, then what it added to was written too, under a lower number.
     cluster.sale_only_adds_its_buyer(simulation.cluster, revision.stamp.write)
     comes_from_scenario(simulation, artwork, draft.basis)
   }

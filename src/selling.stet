@@ -43,8 +43,6 @@ pub proof fn sale_only_adds_its_buyer(cluster: Cluster, id: Size) {
       and draft.basis.history.last() == sale.seller
       and draft.revision.history == draft.basis.history + [sale.buyer]
   }
-
-  numbers_are_not_invented(cluster, id)
 }
 
 // This history begins with that of a `writes` line which wasn't complete when the sale began.

@@ -3,6 +3,7 @@ import random { Rng }
 import ./client { Action, Operation }
 import ./cluster { Cluster, Deception, Envelope, Ticket }
 import ./liar { Liar }
+import ./outvoting
 import ./revision { Revision }
 import ./scenario { Delays, Errand, Scenario }
 import ./tally
@@ -63,27 +64,6 @@ pub fn run(scenario: Scenario, seed: Int) -> List<Outcome> {
 
     simulation.now = entry.time
     simulation.handle(entry.event)
-  }
-
-  prove every operation in simulation.cluster.operations {
-    if is_within_limit(scenario)
-        and cluster.was_written(
-          simulation.cluster.operations,
-          operation.task.artwork,
-          operation.phase.believed() else Revision.blank(),
-        ) {
-      is_in_scenario(
-        scenario,
-        operation.task.artwork,
-        operation.phase.believed() else Revision.blank(),
-      )
-    }
-  } by {
-    comes_from_scenario(
-      simulation,
-      operation.task.artwork,
-      operation.phase.believed() else Revision.blank(),
-    )
   }
 
   simulation.outcomes()
@@ -319,6 +299,31 @@ fn Simulation.arrival_time(edit self, link: Link) -> Int {
 fn Simulation.outcomes(self) -> List<Outcome> {
   proved require every progress in @progress { progress.end is not none }
   claim never panics
+  claim if is_within_limit(@scenario) {
+    every outcome in result { outcome.deception is none }
+  }
+
+  claim every outcome in result {
+    if is_within_limit(@scenario) and outcome.operation.phase.believed() is some(believed) {
+      is_in_scenario(@scenario, outcome.errand.task.artwork, believed)
+    }
+  }
+
+  prove if is_within_limit(@scenario) {
+    outvoting.marked(@cluster.lies) <= @cluster.quorums.max_liars
+  }
+
+  prove every operation in @cluster.operations {
+    if is_within_limit(@scenario) and operation.phase.believed() is some(believed) {
+      is_in_scenario(@scenario, operation.task.artwork, believed)
+    }
+  } by {
+    comes_from_scenario(
+      self,
+      operation.task.artwork,
+      operation.phase.believed() else Revision.blank(),
+    )
+  }
 
   List.filled_by(@progress.size, id => Outcome {
     errand: @scenario.errands[@progress[id].errand],
