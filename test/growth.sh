@@ -36,3 +36,14 @@ expect_quick owners 2 "$five"'
   printf "at 0 Ann writes Dusk = Aelst"
   for (i = 0; i < n; i++) printf " > Owner%d", i
   print "\nat 200 Ben reads Dusk"'
+
+expect_quick sales 100000 "$five"'
+  for (i = 0; i < n / 2; i++) {
+    print "at " i * 10 " Ann writes Study " i " = Aelst"
+    print "at " i * 10 + 200 " Ann sells Study " i " = Aelst > Okafor"
+  }'
+
+# Every rival believes revision 1, and the first to ask gets the next number. The rest all cancel.
+expect_quick rival_sales 2 "$five"'
+  print "delay 10\nat 0 Ann writes Dusk = Aelst"
+  for (i = 0; i < n / 2; i++) print "at 200 Ann sells Dusk = Aelst > Buyer" i'

@@ -42,3 +42,33 @@ printf 'delay 501 Ben\nat 0 Ben reads Dusk\n' >> patient
 [ "$(grep -c '^  sent again' out)" = 999 ]
 grep -q '^  wrote       revision 1: Aelst$' out
 grep -q '^  answer      cannot tell$' out
+
+# A sale has as many rounds again to reserve.
+printf 'at 5000 Ann sells Dusk = Aelst > Okafor\n' >> patient
+
+"$PROGRAM" patient > out
+[ "$(grep -c '^  retried' out)" = 999 ]
+grep -q '^  wrote       revision 2: Aelst > Okafor$' out
+
+# With a liar too many it never has a quorum, and gives up after the last of them.
+printf 'archives A B C D E\ntolerate 1\nrounds 1000\nliar A refuses\nliar B silent\n' > blocked
+printf 'at 0 Ann writes Dusk = Aelst\nat 500 Ann sells Dusk = Aelst > Okafor\n' >> blocked
+
+"$PROGRAM" blocked > out
+[ "$(grep -c '^  retried' out)" = 999 ]
+grep -q '^  wrote       nothing, as too few archives reserved revision 2$' out
+
+# 101 archives, of which 25 forge and refuse, and an artwork that's sold 200 times in turn.
+awk 'BEGIN {
+  printf "archives"
+  for (i = 1; i <= 101; i++) printf " A%d", i
+  print "\ntolerate 25\ndelay 1..90"
+  for (i = 1; i <= 25; i++) print "liar A" i " forges Ripley\nliar A" i " refuses"
+  print "at 0 Ann writes Dusk = Owner0"
+  for (i = 1; i <= 200; i++) print "at " i * 1000 " Ann sells Dusk = Owner" i - 1 " > Owner" i
+  print "at 300000 Ben reads Dusk"
+}' > resold
+
+"$PROGRAM" resold > out
+owners=$(awk 'BEGIN { printf "Owner0"; for (i = 1; i <= 200; i++) printf " > Owner%d", i }')
+[ "$(grep '^  answer' out)" = "  answer      revision 201: $owners" ]
