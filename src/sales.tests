@@ -2,6 +2,8 @@
 import server/scenarios { CommandResult, run_command }
 import ./main { with_tool }
 
+const example: Str = embed "../examples/sale.txt"
+
 fn expect_printed(input: Str, stdout: Str) {
   with_tool(() => {
     expect run_command("", input: input) == CommandResult { exit_code: 0, stdout }
@@ -405,5 +407,29 @@ test "a sale that names three owners is refused" with scenarios {
   stderr = "archives: line 4: a sale names two different owners, as in SELLER > BUYER\n"
   with_tool(() => {
     expect run_command("", input: input) == CommandResult { exit_code: 2, stderr }
+  })
+}
+
+test "README.md's sale is written, and its rival isn't" with scenarios {
+  with_tool(() => {
+    expect run_command("", input: example).stdout
+        .lines()
+        .filter(line => line.starts_with("  wrote"))
+      == [
+        "  wrote       revision 1: Van Aelst",
+        "  wrote       revision 2: Van Aelst > Okafor",
+        "  wrote       nothing, as too few archives reserved revision 2",
+      ]
+  })
+}
+
+// The write reads revision 1 while the sale holds revision 2, and began later, so it counts as
+// newer.
+test "a write ignores a reservation, and can supersede a sale" with scenarios {
+  input = example.replace("305 Cho sells", "325 Cho writes")
+  with_tool(() => {
+    stdout = run_command("", input: input).stdout
+    expect stdout.contains("  wrote       revision 2: Van Aelst > Okafor\n")
+    expect stdout.contains("  answer      revision 2: Van Aelst > Duarte\n")
   })
 }
