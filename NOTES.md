@@ -1,10 +1,18 @@
 # Notes
 
 ## Open questions about the spec
-None.
+1. **Should a repeated sale be shown as written even if it may yet be lost?** The ticket says so as soon
+   as the sale believes that it's on record. But that revision may have reached only a few archives, or
+   be a `writes` line's that a rival sale is about to supersede, and a later read would then lack the
+   sale. Rule 5 forbids that, so I kept the rule: a repeat is shown as written once a quorum has vouched
+   for the revision (see below). That's usually the replies that it already has.
+2. **For a repeated sale, is "when the sale began" in rule 5 its first entry?** I took it so, since it's
+   the same sale. A `writes` line that overlapped the first entry can still replace both, if a slow
+   sale builds on that line, even though the line was complete when the repeat began.
 
 ## Rules that must always hold
-A sale counts as a write in these, from when it sends its revision to be stored.
+A sale counts as a write in these, from when it sends its revision to be stored. One that finds itself on
+record sends none, but rules 5 and 11 hold for it too.
 
 With no more liars than the stated number:
 1. A read never gives me a history that nobody wrote for that artwork.
@@ -23,16 +31,19 @@ With no more liars than the stated number:
 6. A sale only ever adds its buyer to a history that was really written and that ends with its seller.
 7. Liars can't block my sale, if the honest archives reply within its rounds and nothing else is on
    its way. Nor can a sale that gave up, once its messages have all arrived, in whatever order.
+8. A sale that finds itself on record never changes the history, and never holds up the next sale.
+9. If I repeat the sale that made the latest revision, nothing else is on its way, and the honest
+   archives reply within its rounds, liars can't keep it from being shown as written.
 
 With any number of liars:
 
-8. I'm only given an answer after a quorum has replied, and more archives repeat it than could be
-   lying. Otherwise I'm told that the client cannot tell.
-9. I'm only told that my write is complete after a quorum has confirmed it.
-10. The supporters and dissenters that I'm shown are what the archives really told my client.
-11. A remark that I set off with a lone `#` never becomes an archive, a researcher, or part of a title
+10. I'm only given an answer after a quorum has replied, and more archives repeat it than could be
+    lying. Otherwise I'm told that the client cannot tell.
+11. I'm only told that my write is complete after a quorum has confirmed it.
+12. The supporters and dissenters that I'm shown are what the archives really told my client.
+13. A remark that I set off with a lone `#` never becomes an archive, a researcher, or part of a title
     or an owner.
-12. No client tries more than 1000 times to read, to reserve or to store.
+14. No client tries more than 1000 times to read, to reserve or to store.
 
 ## Other rules that a user would notice
 - A `writes` line gives a whole history. Of two writes that overlap, one supersedes the other, and
@@ -43,8 +54,17 @@ With any number of liars:
   the first that's shown is plain, and the others are "a rival revision", "the 2nd rival" and so on.
 - A write that too few archives confirm in time is shown as "sent". It isn't withdrawn, and may be read.
 - A write that cannot tell the last revision writes nothing.
-- A sale that believes the highest number that there is says so, whoever the last owner is. One that
+- A sale that believes the highest number that there is says so, whoever the last owners are. One that
   believes a revision with no owners says that no owner is on record.
+- A sale finds itself on record if the history that it believes ends with its seller and then its buyer,
+  whether a sale or a `writes` line put them there.
+- An archive vouches for the revision that such a sale found by reporting it, unless it holds that
+  number for another sale. Up to the stated number of liars may report a newer one instead. Until a
+  quorum has vouched, the sale waits and asks again, in what's left of its rounds of reading.
+- If a `writes` line superseded a sale under the same number, the archives still hold that number for the
+  sale, so they never vouch for that line's revision.
+- The vote that's shown for a repeated sale, and that DECEIVED judges, is the one that first settled.
+- Two entries of one sale that both believe the history from before it are rivals, like any others.
 - An honest archive remembers a cancellation, and refuses a request of that sale that arrives after it.
   Nobody replies to a cancellation, and it's sent once.
 - A sale that gives up doesn't start again, even if its rival gave up too.
