@@ -41,6 +41,11 @@ pub fn Archive.is_canceled(self, artwork: Str, stamp: Stamp) -> Bool {
   @canceled.has((artwork, stamp))
 }
 
+// Whether this revision's number is held for a sale that didn't make it.
+pub fn Archive.disputes(self, artwork: Str, stamp: Stamp) -> Bool {
+  @holder(artwork, stamp.number) is some(holder) and holder != stamp.write
+}
+
 pub fn Archive.can_reserve(self, artwork: Str, stamp: Stamp) -> Bool {
   holder = @holder(artwork, stamp.number)
   (holder is none or holder == stamp.write)
@@ -80,7 +85,8 @@ pub fn Archive.handle(edit self, request: Request) -> Reply? {
   }
 
   claim match request {
-    :ask(artwork) => result == :report(@current(artwork))
+    :ask(artwork) =>
+      result == :report(@current(artwork), @disputes(artwork, @current(artwork).stamp))
     :reserve(artwork, stamp) => if (old self).can_reserve(artwork, stamp) {
       result == :agreed and @holder(artwork, stamp.number) == stamp.write
     } else {
@@ -91,7 +97,10 @@ pub fn Archive.handle(edit self, request: Request) -> Reply? {
   }
 
   match request {
-    :ask(artwork) => :report(@current(artwork))
+    :ask(artwork) => {
+      current = @current(artwork)
+      :report(current, @disputes(artwork, current.stamp))
+    }
     :reserve(artwork, stamp) => {
       if not @can_reserve(artwork, stamp) { return :refused }
       @holders[(artwork, stamp.number)] = stamp.write

@@ -4,15 +4,15 @@ const second = Revision { stamp: Stamp { number: 2, write: 1 }, history: ["Aelst
 test "an archive reports what it was sent, for that artwork alone" {
   var archive = Archive()
   expect archive.handle(:store("Harbour", first)) == :stored
-  expect archive.handle(:ask("Harbour")) == :report(first)
-  expect archive.handle(:ask("Orchard")) == :report(Revision.blank())
+  expect archive.handle(:ask("Harbour")) == :report(first, false)
+  expect archive.handle(:ask("Orchard")) == :report(Revision.blank(), false)
 }
 
 test "a revision that arrives late is confirmed, but doesn't replace a newer one" {
   var archive = Archive()
   expect archive.handle(:store("Harbour", second)) == :stored
   expect archive.handle(:store("Harbour", first)) == :stored
-  expect archive.handle(:ask("Harbour")) == :report(second)
+  expect archive.handle(:ask("Harbour")) == :report(second, false)
 }
 
 fn Archive.agrees(edit self, sale: Size, number: Number, artwork: Str = "Harbour") -> Bool {
@@ -65,4 +65,23 @@ test "a request that its cancellation overtook holds nothing" {
   for sale in [7, 8] { archive.hear_cancellation(sale, number: 2) }
   for sale in [7, 8] { expect not archive.agrees(sale, number: 2) }
   expect archive.agrees(sale: 9, number: 2)
+}
+
+test "a report is disputed while its number is held for another sale" {
+  var archive = Archive()
+  rival = each(0, 7)
+  expect archive.agrees(sale: rival, number: 2)
+  _ = archive.handle(:store("Harbour", second))
+  expect archive.handle(:ask("Harbour")) == :report(second, true)
+  archive.hear_cancellation(sale: rival, number: 2)
+  expect archive.handle(:ask("Harbour")) == :report(second, false)
+}
+
+test "a revision's own reservation doesn't dispute it, nor one of another number or artwork" {
+  var archive = Archive()
+  expect archive.agrees(sale: second.stamp.write, number: 2)
+  expect archive.agrees(sale: 7, number: 1) and archive.agrees(sale: 8, number: 3)
+  expect archive.agrees(sale: 9, number: 2, artwork: "Orchard")
+  _ = archive.handle(:store("Harbour", second))
+  expect archive.handle(:ask("Harbour")) == :report(second, false)
 }

@@ -215,7 +215,7 @@ pub fn Operation.message(self) -> Request? {
 pub spec fn is_recorded(before: Operation, after: Operation, archive: Size, reply: Reply) -> Bool {
   archive < before.quorums.archives
     and after.reports
-      == if before.phase is :asking and reply is :report(reported) {
+      == if before.phase is :asking and reply is :report(reported, _) {
         before.reports.with_item_at(archive, reported)
       } else {
         before.reports
@@ -248,7 +248,7 @@ pub fn Operation.receive(edit self, archive: Size, take reply: Reply) -> Action 
   claim if result == :cancel { count_willing(@stances) < @quorums.needed() }
 
   match take reply {
-    :report(reported) => {
+    :report(reported, _) => {
       if @phase is not :asking { return :wait }
       @reports[archive] = reported
       believed = vote.decide(@quorums, @reports) else return :wait

@@ -11,7 +11,10 @@ fn start(goal: Goal) -> Operation { Operation(7, Task { artwork: "Harbour", goal
 // The first archives report these numbers, in turn.
 fn Operation.hear(edit self, numbers: [Number]) -> List<Action> {
   var actions = List<Action>()
-  for archive, number in numbers { actions.push(@receive(archive, :report(numbered(number)))) }
+  for archive, number in numbers {
+    actions.push(@receive(archive, :report(numbered(number), false)))
+  }
+
   actions
 }
 
@@ -26,7 +29,10 @@ test "a read finishes with the reply that makes a quorum" {
 
 test "an archive that repeats itself still has one vote" {
   var reader = start(:read)
-  for _ in 0..9 { expect reader.receive(0, :report(numbered(9))) == :wait }
+  for _ in 0..9 {
+    expect reader.receive(0, :report(numbered(9), false)) == :wait
+  }
+
   expect reader.phase == :asking
 }
 
@@ -34,7 +40,7 @@ test "a split vote is read again" {
   var reader = start(:read)
   expect reader.hear([3, 2, 1, 1]).all(action => action == :wait)
   expect reader.time_out() == :send
-  expect reader.receive(1, :report(numbered(3))) == :finish
+  expect reader.receive(1, :report(numbered(3), false)) == :finish
   expect reader.phase == :answered(numbered(3))
 }
 
@@ -104,8 +110,8 @@ test "a sale stops unless the believed history ends with its seller" {
   }
 
   var seller = start(to_okafor)
-  for archive in 0..3 { _ = seller.receive(archive, :report(believed)) }
-  expect seller.receive(3, :report(believed)) == :finish
+  for archive in 0..3 { _ = seller.receive(archive, :report(believed, false)) }
+  expect seller.receive(3, :report(believed, false)) == :finish
   expect seller.phase == :not_the_owner(believed) and seller.message() is none
 }
 

@@ -60,7 +60,7 @@ pub type Cluster {
   claim every _, reply in @replies {
     if not @lies[reply.archive] {
       match reply.body {
-        :report(reported) => was_written(
+        :report(reported, _) => was_written(
           @operations,
           @operations[reply.operation].task.artwork,
           reported,
@@ -361,7 +361,10 @@ spec fn is_honest_reply(
     and reply.archive == request.archive
     and cluster.archives.get(request.archive) is some(archive)
     and match request.body {
-      :ask(artwork) => reply.body == :report(archive.current(artwork))
+      :ask(artwork) => reply.body == :report(
+        archive.current(artwork),
+        archive.disputes(artwork, archive.current(artwork).stamp),
+      )
       :reserve(artwork, stamp) => reply.body
         == if archive.can_reserve(artwork, stamp) { :agreed } else { :refused }
       :cancel(_, _) => false

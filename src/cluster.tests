@@ -12,7 +12,7 @@ fn Cluster.exchange(
   for archive in archives {
     ticket = @send_request(operation, archive)
     if @lies[archive] {
-      body: Reply = if @intercept(ticket).body is :ask(_) { :report(lie) } else { :stored }
+      body: Reply = if @intercept(ticket).body is :ask(_) { :report(lie, false) } else { :stored }
       replies.push(@send_lie(Envelope { operation, archive, body }))
     } else {
       replies.push(@serve(ticket) else panic("an honest archive didn't reply"))

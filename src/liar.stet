@@ -23,7 +23,7 @@ pub fn Liar.new(take conduct: Conduct) -> Liar {
 // Returns none if it stays silent, or no reply is due.
 pub fn Liar.handle(edit self, request: Request, edit rng: Rng) -> Reply? {
   reply: Reply = match request {
-    :ask(artwork) => :report(@distort(artwork, edit rng))
+    :ask(artwork) => :report(@distort(artwork, edit rng), false)
     :reserve(_, _) => if @conduct.is_refusing and @lies_now(edit rng) { :refused } else { :agreed }
     :cancel(_, _) => return none
     :store(artwork, sent) => {

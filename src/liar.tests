@@ -14,9 +14,10 @@ fn says(take conduct: Conduct, seed: Int = 1) -> Reply? {
 }
 
 test "each kind of lie" {
-  expect says(Conduct { forged_owner: "Ripley" }) == :report(revised(2, ["Moreau", "Ripley"]))
-  expect says(Conduct { inflated_number: 900 }) == :report(revised(900, ["Moreau"]))
-  expect says(Conduct { is_stale: true }) == :report(revised(1, ["Aelst"]))
+  expect says(Conduct { forged_owner: "Ripley" })
+    == :report(revised(2, ["Moreau", "Ripley"]), false)
+  expect says(Conduct { inflated_number: 900 }) == :report(revised(900, ["Moreau"]), false)
+  expect says(Conduct { is_stale: true }) == :report(revised(1, ["Aelst"]), false)
   expect says(Conduct { is_silent: true }) is none
 }
 
@@ -32,14 +33,14 @@ test "a liar agrees to every reservation, and doesn't reply to a cancellation" {
 
 test "lies combine" {
   expect says(Conduct { forged_owner: "Ripley", inflated_number: 900, is_stale: true })
-    == :report(revised(900, ["Aelst", "Ripley"]))
+    == :report(revised(900, ["Aelst", "Ripley"]), false)
 }
 
 test "an erratic liar sometimes lies, sometimes tells the truth and sometimes says nothing" {
   conduct = Conduct { inflated_number: 900, is_silent: true, is_erratic: true }
   replies = List.filled_by(50, seed => says(conduct, seed))
-  expect replies.has(:report(revised(900, ["Moreau"])))
-  expect replies.has(:report(revised(2, ["Moreau"])))
+  expect replies.has(:report(revised(900, ["Moreau"]), false))
+  expect replies.has(:report(revised(2, ["Moreau"]), false))
   expect replies.has(none)
 }
 
@@ -55,7 +56,7 @@ test "an erratic liar tells each lie about half of the time" {
   }
 
   replies = List.filled_by(1000, seed => says(conduct, seed))
-  truths = replies.count(reply => reply == :report(revised(2, ["Moreau"])))
+  truths = replies.count(reply => reply == :report(revised(2, ["Moreau"]), false))
   lies = replies.count(reply => reply == says(Conduct { ..conduct, is_erratic: false }))
   expect truths + lies == 1000 and 450 <= lies <= 550
 }
@@ -68,9 +69,9 @@ test "a stale archive confirms every write, and keeps a first copy of each artwo
     }
   }
 
-  expect liar.handle(:ask("Harbour"), edit rng) == :report(revised(1, ["Harbour"]))
-  expect liar.handle(:ask("Orchard"), edit rng) == :report(revised(1, ["Orchard"]))
-  expect liar.handle(:ask("Dusk"), edit rng) == :report(Revision.blank())
+  expect liar.handle(:ask("Harbour"), edit rng) == :report(revised(1, ["Harbour"]), false)
+  expect liar.handle(:ask("Orchard"), edit rng) == :report(revised(1, ["Orchard"]), false)
+  expect liar.handle(:ask("Dusk"), edit rng) == :report(Revision.blank(), false)
 }
 
 test "a refusing liar refuses every reservation, or about half of them if it's erratic" {
@@ -82,5 +83,5 @@ test "a refusing liar refuses every reservation, or about half of them if it's e
   }
 
   expect if is_erratic { 450 <= refusals <= 550 } else { refusals == 1000 }
-  expect says(Conduct { is_refusing: true }) == :report(revised(2, ["Moreau"]))
+  expect says(Conduct { is_refusing: true }) == :report(revised(2, ["Moreau"]), false)
 }

@@ -9,4 +9,5 @@ pub type Request =
   | cancel(artwork: Text, stamp: Stamp)
   | store(artwork: Text, revision: Revision)
 
-pub type Reply = report(Revision) | agreed | refused | stored
+// A report is disputed if the archive holds that revision's number for another sale.
+pub type Reply = report(revision: Revision, is_disputed: Bool) | agreed | refused | stored

@@ -115,7 +115,7 @@ fn Account.hear(edit self, scenario: Scenario, arrival: Arrival, sent_so_far: Se
   @wait_until(scenario, arrival.time)
   if @is_finished or arrival.time > @end { return }
   match arrival.reply {
-    :report(revision) => if @believed is none {
+    :report(revision, _) => if @believed is none {
       @votes[arrival.archive] = revision
       believed = winner(scenario, @votes.filter_map(vote => vote)) else return
       @believed = believed

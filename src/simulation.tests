@@ -340,15 +340,17 @@ data Received {
 
 data Agreement { sale: Size, number: Int }
 
+fn Received.holds_for_another(self, number: Int, operation: Size) -> Bool {
+  @agreed.any(
+    other => other.number == number and other.sale != operation and not @canceled.has(other.sale)
+  )
+}
+
 fn Received.reply_honestly(edit self, operation: Size, request: Request) -> Reply? {
   match request {
-    :ask(_) => :report(@kept)
+    :ask(_) => :report(@kept, @holds_for_another(@kept.stamp.number, @kept.stamp.write))
     :reserve(_, stamp) => {
-      is_held = @agreed.any(
-        other => other.number == stamp.number
-          and other.sale != operation
-          and not @canceled.has(other.sale)
-      )
+      is_held = @holds_for_another(stamp.number, operation)
       if is_held or @kept.stamp.number >= stamp.number or @canceled.has(operation) {
         return :refused
       }
