@@ -1,10 +1,12 @@
 // The rules that a researcher's client follows. A read asks every archive, and waits for a revision
 // that it can believe. A write begins the same way, and then stores the next revision at a quorum.
 // A sale is a write that adds to the believed history, and has a quorum reserve its number first.
+// If it finds itself on record, it writes nothing, and only waits for a quorum to vouch for that.
 import ./messages { Reply, Request }
 import ./quorum { Quorums }
 import ./revision { History, Revision, Stamp }
 import ./vote { Report }
+import ./vouching { Holding }
 
 pub data Sale { seller: Text, buyer: Text }
 pub type Goal = read | write(History) | sell(Sale)
@@ -22,13 +24,16 @@ pub type Phase =
   | asking
   | reserving(Draft)
   | storing(Draft)
+  | checking(Revision)  // The sale is in the believed revision, but too few have vouched yet.
   | answered(Revision)
   | written(Draft)
-  | cannot_tell               // If it's a write or a sale, nothing was stored.
-  | unconfirmed(Draft)        // Too few archives confirmed it in time, but it may yet be read.
+  | on_record(Revision)  // The sale is in the believed revision, and a quorum has vouched.
+  | cannot_tell  // If it's a write or a sale, nothing was stored.
+  | unconfirmed(Draft)  // Too few archives confirmed it in time, but it may yet be read.
   | out_of_numbers(Revision)  // The believed revision has the highest number that there is.
-  | not_the_owner(Revision)   // The believed history doesn't end with the seller.
-  | unreserved(Draft)         // Too few archives reserved its number, so nothing was stored.
+  | not_the_owner(Revision)  // The believed history doesn't end with the seller.
+  | unreserved(Draft)  // Too few archives reserved its number, so nothing was stored.
+  | unvouched(Revision)  // Too few archives vouched in time for the revision that has the sale.
 
 // What an archive has said about a sale's reservation.
 pub type Stance = unheard | agreed | refused
@@ -70,13 +75,14 @@ pub type Operation {
   pub readonly quorums: Quorums,
   pub readonly phase: Phase,
   pub readonly reports: List<Report>,
+  pub readonly holdings: List<Holding?>,  // Unlike the reports, these go on while it's checking.
   pub readonly stances: List<Stance>,
   pub readonly confirmed: List<Bool>,
   max_rounds: Rounds,
   round: Rounds,
 }
   claim @reports.size == @quorums.archives and @confirmed.size == @quorums.archives
-  claim @stances.size == @quorums.archives
+  claim @stances.size == @quorums.archives and @holdings.size == @quorums.archives
 
   // Nothing is believed unless the reports vouch for it.
   claim if @phase.believed() is some(believed) { vote.is_believable(@quorums, @reports, believed) }
@@ -154,6 +160,7 @@ pub fn count_willing(stances: [Stance]) -> Int { stances.count(stance => stance 
 pub fn Phase.believed(self) -> Revision? {
   match self {
     :answered(believed) | :out_of_numbers(believed) | :not_the_owner(believed) => believed
+    :checking(believed) | :on_record(believed) | :unvouched(believed) => believed
     :reserving(draft) | :unreserved(draft) => draft.basis
     :storing(draft) | :written(draft) | :unconfirmed(draft) => draft.basis
     :asking | :cannot_tell => none
@@ -164,7 +171,7 @@ pub fn Phase.believed(self) -> Revision? {
 pub fn Phase.draft(self) -> Draft? {
   match self {
     :storing(draft) | :written(draft) | :unconfirmed(draft) => draft
-    :reserving(_) | :unreserved(_) => none
+    :reserving(_) | :unreserved(_) | :checking(_) | :on_record(_) | :unvouched(_) => none
     :asking | :answered(_) | :cannot_tell | :out_of_numbers(_) | :not_the_owner(_) => none
   }
 }
@@ -186,6 +193,7 @@ pub fn Operation.new(id: Size, take task: Task, quorums: Quorums, max_rounds: Ro
     quorums,
     phase: :asking,
     reports: List.filled_by(quorums.archives, _ => none),
+    holdings: List.filled_by(quorums.archives, _ => none),
     stances: List.filled(quorums.archives, Stance.unheard),
     confirmed: List.filled(quorums.archives, false),
     max_rounds,
@@ -196,11 +204,11 @@ pub fn Operation.new(id: Size, take task: Task, quorums: Quorums, max_rounds: Ro
 // What the client wants of the archives, or none if it has finished.
 pub fn Operation.request(self) -> Request? {
   match @phase {
-    :asking => :ask(@task.artwork)
+    :asking | :checking(_) => :ask(@task.artwork)
     :reserving(draft) => :reserve(@task.artwork, draft.revision.stamp)
     :storing(draft) => :store(@task.artwork, draft.revision)
     :answered(_) | :written(_) | :cannot_tell | :unconfirmed(_) | :out_of_numbers(_) => none
-    :not_the_owner(_) | :unreserved(_) => none
+    :not_the_owner(_) | :unreserved(_) | :on_record(_) | :unvouched(_) => none
   }
 }
 
@@ -248,11 +256,28 @@ pub fn Operation.receive(edit self, archive: Size, take reply: Reply) -> Action 
   claim if result == :cancel { count_willing(@stances) < @quorums.needed() }
 
   match take reply {
-    :report(reported, _) => {
-      if @phase is not :asking { return :wait }
-      @reports[archive] = reported
-      believed = vote.decide(@quorums, @reports) else return :wait
-      @phase = after_vote(@id, @task.goal, believed)
+    :report(reported, is_disputed) => {
+      holding = Holding { stamp: reported.stamp, is_disputed }
+      match @phase {
+        :asking => {
+          @holdings[archive] = holding
+          @reports[archive] = reported
+          believed = vote.decide(@quorums, @reports) else return :wait
+          @phase = after_vote(@id, @task.goal, believed)
+        }
+        :checking(found) => {
+          if vouching.is_undisputed(@holdings[archive], found.stamp) { return :wait }
+          @holdings[archive] = holding
+        }
+        else => return :wait
+      }
+
+      // Checking goes on in the same rounds as the vote, since it asks the same thing.
+      if @phase is :checking(found) {
+        if not vouching.is_vouched(@quorums, @holdings, found.stamp) { return :wait }
+        @phase = :on_record(found)
+      }
+
       @round = 1
       if @phase is :reserving(_) | :storing(_) { :send } else { :finish }
     }
@@ -293,10 +318,11 @@ pub fn Operation.time_out(edit self) -> Action {
 
   given_up: Phase = match @phase {
     :asking => :cannot_tell
+    :checking(found) => :unvouched(found)
     :reserving(draft) => :unreserved(draft)
     :storing(draft) => :unconfirmed(draft)
     :answered(_) | :written(_) | :cannot_tell | :unconfirmed(_) | :out_of_numbers(_) => return :wait
-    :not_the_owner(_) | :unreserved(_) => return :wait
+    :not_the_owner(_) | :unreserved(_) | :on_record(_) | :unvouched(_) => return :wait
   }
 
   if @round < @max_rounds {
@@ -322,5 +348,6 @@ fn after_vote(id: Size, goal: Goal, believed: Revision) -> Phase {
   }
 
   :sell(sale) = goal else return :storing(draft)
+  if believed.history.ends_with([sale.seller, sale.buyer]) { return :checking(believed) }
   if believed.history.last() == sale.seller { :reserving(draft) } else { :not_the_owner(believed) }
 }

@@ -106,7 +106,16 @@ test "a sale reserves the next number at a quorum, and only then sends its histo
 test "a sale stops unless the believed history ends with its seller" {
   believed = Revision {
     ..numbered(4),
-    history: each(List<Text>(), ["Moreau"], ["Aelst", "Moreau"], ["aelst"]),
+    history: each(
+      List<Text>(),
+      ["Moreau"],
+      ["Aelst", "Moreau"],
+      ["aelst"],
+      ["Okafor"],
+      ["Moreau", "Okafor"],
+      ["Aelst", "Okafor", "Moreau"],
+      ["Aelst", "Moreau", "Okafor"],
+    ),
   }
 
   var seller = start(to_okafor)
@@ -158,4 +167,50 @@ test "a liar can't agree or refuse before it's asked" {
   }
 
   expect seller.stances.all(stance => stance == :unheard)
+}
+
+const sold = Revision { ..numbered(4), history: ["Aelst", "Okafor"] }
+
+test "a sale that a quorum has on record finishes at once, and sends nothing more" {
+  var seller = start(to_okafor)
+  for archive in 0..3 {
+    expect seller.receive(archive, :report(sold, false)) == :wait
+  }
+
+  expect seller.receive(3, :report(sold, false)) == :finish
+  expect seller.phase == :on_record(sold) and seller.message() is none
+}
+
+test "that there's no higher number comes before being on record" {
+  last = Revision { ..sold, stamp: Stamp { number: Int.max_value(), write: 0 } }
+  var seller = start(to_okafor)
+  for archive in 0..4 { _ = seller.receive(archive, :report(last, false)) }
+  expect seller.phase == :out_of_numbers(last)
+}
+
+// The fourth archive is behind.
+fn Operation.find_it_sold(edit self) {
+  for archive in 0..3 { _ = @receive(archive, :report(sold, false)) }
+  expect @receive(3, :report(numbered(3), false)) == :wait
+  expect @phase == :checking(sold) and @message() == :ask("Harbour")
+}
+
+test "a repeat waits until a quorum has vouched, and nobody can take that back" {
+  var seller = start(to_okafor)
+  seller.find_it_sold()
+  expect seller.receive(0, :report(numbered(each(3, 5)), false)) == :wait
+  expect seller.receive(1, :report(sold, true)) == :wait
+  expect seller.receive(each(3, 4), :report(sold, false)) == :finish
+  expect seller.phase == :on_record(sold)
+  expect seller.reports == [sold, sold, sold, numbered(3), none]
+}
+
+test "a repeat only has what's left of its rounds of reading, and has nothing to cancel" {
+  var seller = start(to_okafor)
+  is_found_late = each(false, true)
+  if is_found_late { expect seller.time_out() == :send }
+  seller.find_it_sold()
+  if not is_found_late { expect seller.time_out() == :send }
+  expect seller.time_out() == :finish
+  expect seller.phase == :unvouched(sold) and seller.message() is none
 }

@@ -357,7 +357,9 @@ fn expect_repeats_shown(block: Str, given: Scenario, account: Account) {
 }
 
 fn repeat_in_words(given: Scenario, repeat: Repeat) -> Text {
-  if repeat.step == :reserving {
+  if repeat.step == :checking {
+    "read again at {repeat.time} ms, as too few had vouched for it"
+  } else if repeat.step == :reserving {
     "retried at {repeat.time} ms, as only {repeat.count} had reserved"
   } else if repeat.step == :storing {
     "sent again at {repeat.time} ms, as only {repeat.count} had confirmed"
@@ -370,7 +372,7 @@ fn repeat_in_words(given: Scenario, repeat: Repeat) -> Text {
 
 fn expect_storing_shown(rows: [Row], names: [Text], account: Account) {
   shown = rows
-    .filter(row => row.label is "wrote" | "sent" | "confirmed")
+    .filter(row => row.label is "wrote" | "sent" | "confirmed" | "note")
     .map(row => "{row.label} {row.content}")
   confirmers = listed(names, account.confirmers)
   match account.sent {
@@ -384,6 +386,9 @@ fn expect_storing_shown(rows: [Row], names: [Text], account: Account) {
       ]
     }
     none if account.errand.task.goal is :read => { expect shown.is_empty() }
+    none if account.is_on_record and account.believed is some(found) => {
+      expect shown == ["wrote {in_words(found)}", "note already on record, so nothing was added"]
+    }
     none => { expect shown == ["wrote nothing{excuse(account)}"] }
   }
 }
@@ -392,6 +397,10 @@ fn excuse(account: Account) -> Text {
   believed = account.believed else return ""
   if account.proposed is some(proposed) {
     return ", as too few archives reserved revision {proposed.stamp.number}"
+  }
+
+  if account.is_repeat {
+    return ", as too few archives vouched for revision {believed.stamp.number}"
   }
 
   if believed.stamp.number == Int.max_value() { return ", as there's no higher number" }

@@ -17,7 +17,7 @@ pub data Arrival { time: Int, operation: Size, archive: Size, reply: Reply }
 // A time when a client should have tried again, and how many had replied, reserved or confirmed by
 // then.
 pub data Repeat { time: Int, step: Step, count: Int }
-pub type Step = reading | reserving | storing
+pub type Step = reading | checking | reserving | storing
 
 // What should have come of one read, write or sale.
 pub data Account {
@@ -26,6 +26,9 @@ pub data Account {
   votes: List<Revision?>,
   believed: Revision? = none,
   believed_a_forgery: Bool = false,
+  is_repeat: Bool = false,   // It's a sale, and its seller and buyer end the believed history.
+  told: List<Arrival> = [],  // Every report, until it finished.
+  is_on_record: Bool = false,
   proposed: Revision? = none,  // What a sale asked to reserve a number for.
   reservers: List<Size> = [],
   refusers: List<Size> = [],
@@ -87,7 +90,7 @@ fn Account.wait_until(edit self, scenario: Scenario, time: Int) {
   while @last_request + scenario.timeout < min(time, @end) {
     @last_request += scenario.timeout
     count = match @step() {
-      :reading => @votes.count(vote => vote is not none)
+      :reading | :checking => @votes.count(vote => vote is not none)
       :reserving => @reservers.size
       :storing => @confirmers.size
     }
@@ -98,6 +101,7 @@ fn Account.wait_until(edit self, scenario: Scenario, time: Int) {
 
 // The last step that began.
 pub fn Account.step(self) -> Step {
+  if @is_repeat { return :checking }
   if @sent is not none { :storing } else if @proposed is not none { :reserving } else { :reading }
 }
 
@@ -114,7 +118,9 @@ fn Account.finish(edit self, time: Int) {
 fn Account.hear(edit self, scenario: Scenario, arrival: Arrival, sent_so_far: Set<Revision>) {
   @wait_until(scenario, arrival.time)
   if @is_finished or arrival.time > @end { return }
+  if arrival.reply is :report(_, _) { @told.push(arrival) }
   match arrival.reply {
+    :report(_, _) if @is_repeat => @check(scenario, arrival.time)
     :report(revision, _) => if @believed is none {
       @votes[arrival.archive] = revision
       believed = winner(scenario, @votes.filter_map(vote => vote)) else return
@@ -124,6 +130,18 @@ fn Account.hear(edit self, scenario: Scenario, arrival: Arrival, sent_so_far: Se
       stamp = Stamp { number: believed.stamp.number + 1, write: arrival.operation }
       match @errand.task.goal {
         :write(history) => @sent = Revision { stamp, history }
+        :sell(sale) if believed.history.last_items(2) == [sale.seller, sale.buyer] => {
+          @is_repeat = true
+
+          // Of what came before the vote settled, only each archive's last reply counts.
+          @told = List
+            .filled_by(
+              @votes.size,
+              at => @told.last_where(told => told.archive == at).map(told => copy told),
+            )
+            .filter_map(told => told)
+          return @check(scenario, arrival.time)
+        }
         :sell(sale) if believed.history.last() == sale.seller => @proposed = Revision {
           stamp,
           history: believed.history + [sale.buyer],
@@ -155,6 +173,24 @@ fn Account.hear(edit self, scenario: Scenario, arrival: Arrival, sent_so_far: Se
         @finish(arrival.time)
       }
     }
+  }
+}
+
+fn Account.check(edit self, scenario: Scenario, time: Int) {
+  found = @believed else panic("a repeat has believed something")
+  var firm = 0, others = 0
+  for archive in 0..@votes.size {
+    replies = @told.filter(told => told.archive == archive).map(told => told.reply)
+    if replies.any(reply => reply is :report(said, false) and said.stamp == found.stamp) {
+      firm += 1
+    } else if replies.last() is some(:report(said, _)) and not is_older(said, found) {
+      others += 1
+    }
+  }
+
+  if is_quorum(scenario, firm + min(others, scenario.quorums.max_liars)) {
+    @is_on_record = true
+    @finish(time)
   }
 }
 

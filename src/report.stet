@@ -47,7 +47,8 @@ pub fn describe_outcome(partners: [Partner], outcome: Outcome) -> Text {
       :too_few_replies(heard) =>
         text += row("read again", "at {retry.time} ms, as only {heard} had replied")
       :split_vote => text += row("read again", "at {retry.time} ms, as the replies settled nothing")
-      :too_few_reservations(_) | :too_few_confirmations(_) => {}  // These come after the vote.
+      // These come after the vote.
+      :too_few_vouchers | :too_few_reservations(_) | :too_few_confirmations(_) => {}
     }
   }
 
@@ -58,6 +59,12 @@ pub fn describe_outcome(partners: [Partner], outcome: Outcome) -> Text {
   )
   text += describe_vote(partners, operation.reports, believed)
   if outcome.deception is some(deception) { text += row("DECEIVED", explain(deception)) }
+  for retry in outcome.retries {
+    if retry.reason == :too_few_vouchers {
+      text += row("read again", "at {retry.time} ms, as too few had vouched for it")
+    }
+  }
+
   if errand.task.goal is :sell(_) and operation.phase.plan() is not none {
     text += describe_reserving(partners, outcome)
   }
@@ -163,6 +170,10 @@ fn describe_storing(partners: [Partner], outcome: Outcome) -> Text {
   require partners.size == outcome.operation.quorums.archives
 
   operation = outcome.operation
+  if operation.phase is :on_record(found) {
+    return row("wrote", describe(found)) + row("note", "already on record, so nothing was added")
+  }
+
   draft = operation.phase.draft() else return row("wrote", explain_nothing(operation.phase))
 
   var text = ""
@@ -196,6 +207,7 @@ fn explain_nothing(phase: Phase) -> Text {
     }
     :unreserved(draft) =>
       "nothing, as too few archives reserved revision {draft.revision.stamp.number}"
+    :unvouched(found) => "nothing, as too few archives vouched for revision {found.stamp.number}"
     else => "nothing"
   }
 }

@@ -17,6 +17,7 @@ pub data Retry { time: Int, reason: Reason }
 pub type Reason =
   | too_few_replies(Int)
   | split_vote
+  | too_few_vouchers
   | too_few_reservations(Int)
   | too_few_confirmations(Int)
 
@@ -241,6 +242,7 @@ fn Simulation.time_out(edit self, operation: Size) {
 }
 
 fn reason_to_retry(operation: Operation) -> Reason {
+  if operation.phase is :checking(_) { return :too_few_vouchers }
   if operation.phase is :reserving(_) {
     return :too_few_reservations(client.count_agreed(operation.stances))
   }

@@ -151,6 +151,9 @@ test "one at a time, it behaves like a single honest archive" (seed: Int) {
         record = (record.0 + 1, record.1 + [sold.buyer])
         expect outcome.operation.phase is :written(draft)
           and (draft.revision.stamp.number, draft.revision.history) == record
+      } else if record.1.last_items(2) == [sold.seller, sold.buyer] {
+        expect outcome.operation.phase is :on_record(found)
+          and (found.stamp.number, found.history) == record
       } else {
         expect outcome.operation.phase is :not_the_owner(_)
       }
@@ -431,6 +434,7 @@ test "with any number of liars, each client acts and is judged as the model says
     expect outcome.operation.reports == account.votes and outcome.end == account.end
     expect phase.believed() == account.believed and phase.draft()?.revision == account.sent
     expect (phase is :written(_)) == account.is_complete
+    expect (phase is :on_record(_)) == account.is_on_record
 
     // A sale that gives up tells each archive once, and no other sale cancels.
     gave_up = account.step() == :reserving
