@@ -4,7 +4,7 @@ import ./main { with_tool }
 
 const example: Str = embed "../examples/sale.txt"
 
-fn expect_printed(input: Str, stdout: Str) {
+pub fn expect_printed(input: Str, stdout: Str) {
   with_tool(() => {
     expect run_command("", input: input) == CommandResult { exit_code: 0, stdout }
   })
