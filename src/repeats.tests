@@ -1,5 +1,6 @@
 // Whole runs of the command on scenarios in which a sale is entered again.
 import server/scenarios { CommandResult, run_command }
+import ./main { with_tool }
 import ./sales { expect_printed }
 
 test "a sale that's entered again is shown as written" with scenarios {
@@ -409,4 +410,207 @@ test "a repeat may read again, and \"cannot tell\" comes first" with scenarios {
       wrote       nothing
 
     """)
+}
+
+const setup = "archives A B C D E\ntolerate 1\ndelay 10\nat 0 Ann writes Harbour = Van Aelst\n"
+
+// This is all that's printed for the researcher whose name begins the block.
+fn expect_block(lines: Str, block: Str, exit_code: u8 = 0) {
+  with_tool(() => {
+    ran = run_command("", input: "{setup}{lines}")
+    expect ran.exit_code == exit_code
+    expect ran.stdout.trim_end().split_text("\n\n").filter(shown => shown[..4] == block[..4])
+      == [block]
+  })
+}
+
+const sold_and_repeated: Str = """
+  at 300 Ann sells Harbour = Van Aelst > Okafor
+  at 600 Cho sells Harbour = Van Aelst > Okafor
+  """
+
+test "a liar's dissent doesn't keep a repeat from being shown as written" with scenarios {
+  (lie, told) = each(
+    ("stale", "revision 1: Van Aelst"),
+    ("inflates 0", "revision 0: Van Aelst > Okafor"),
+    ("inflates 99", "revision 99: Van Aelst > Okafor"),
+    ("forges Ripley", "revision 2: Van Aelst > Okafor > Ripley"),
+  )
+  expect_block(
+    "liar B {lie}\n{sold_and_repeated}",
+    """
+      Cho sells Harbour (600 to 620 ms)
+        sale        Van Aelst > Okafor
+        found       revision 2: Van Aelst > Okafor
+        supporters  A, C, D
+        dissenters  B, with {told}
+        not heard   E
+        wrote       revision 2: Van Aelst > Okafor
+        note        already on record, so nothing was added
+      """,
+  )
+}
+
+test "a sale is on record if a writes line put it there" with scenarios {
+  expect_block(
+    sold_and_repeated.replace("Ann sells Harbour =", "Ann writes Harbour = De Wit >"),
+    """
+      Cho sells Harbour (600 to 620 ms)
+        sale        Van Aelst > Okafor
+        found       revision 2: De Wit > Van Aelst > Okafor
+        supporters  A, B, C, D
+        dissenters  none
+        not heard   E
+        wrote       revision 2: De Wit > Van Aelst > Okafor
+        note        already on record, so nothing was added
+      """,
+  )
+}
+
+test "too many liars can forge a sale that's then found on record" with scenarios {
+  lines =
+    "liar A forges Okafor\nliar B forges Okafor\nat 600 Cho sells Harbour = Van Aelst > Okafor"
+  expect_block(
+    lines,
+    block: """
+      Cho sells Harbour (600 to 620 ms)
+        sale        Van Aelst > Okafor
+        found       revision 1: Van Aelst > Okafor
+        supporters  A, B
+        dissenters  C, D, with revision 1: Van Aelst
+        not heard   E
+        DECEIVED    nobody had written that revision
+        wrote       revision 1: Van Aelst > Okafor
+        note        already on record, so nothing was added
+      """,
+    exit_code: 1,
+  )
+}
+
+// Dev's revision reaches A and B at 510 ms, and the others at 600 ms.
+const half_stored: Str = """
+  delay 100 Dev
+  delay 10 Dev A
+  delay 10 Dev B
+  delay 50 Ben B
+  at 100 Dev sells Harbour = Van Aelst > Okafor
+  at 510 Cho sells Harbour = Van Aelst > Okafor
+  at 540 Ben reads Harbour
+  """
+
+test "a repeat isn't shown as written while a read can still miss the sale" with scenarios {
+  expect_block(half_stored, """
+    Ben reads Harbour (540 to 560 ms)
+      answer      revision 1: Van Aelst
+      supporters  C, D, E
+      dissenters  A, with revision 2: Van Aelst > Okafor
+      not heard   B
+    """)
+}
+
+test "it's shown as written once the first entry has reached a quorum" with scenarios {
+  expect_block(half_stored, """
+    Cho sells Harbour (510 to 730 ms)
+      sale        Van Aelst > Okafor
+      found       revision 2: Van Aelst > Okafor
+      supporters  A, B
+      dissenters  C, D, with revision 1: Van Aelst
+      not heard   E
+      read again  at 710 ms, as too few had vouched for it
+      wrote       revision 2: Van Aelst > Okafor
+      note        already on record, so nothing was added
+    """)
+}
+
+test "a repeat whose rounds end before that writes nothing" with scenarios {
+  expect_block(
+    "rounds 1\n{half_stored}",
+    """
+      Cho sells Harbour (510 to 710 ms)
+        sale        Van Aelst > Okafor
+        found       revision 2: Van Aelst > Okafor
+        supporters  A, B
+        dissenters  C, D, with revision 1: Van Aelst
+        not heard   E
+        wrote       nothing, as too few archives vouched for revision 2
+      """,
+  )
+}
+
+// Dev reserves revision 2 at 310 ms. Eve's reaches every archive at 340 ms, and Dev's at 450 ms.
+const superseded: Str = """
+  delay 80 Eve
+  delay 70 Dev
+  at 100 Eve writes Harbour = Van Aelst > Okafor
+  at 100 Dev sells Harbour = Van Aelst > Duarte
+  """
+
+test "a repeat isn't shown as written if a rival sale is about to supersede it" with scenarios {
+  expect_block(
+    "{superseded}\nrounds 2\nat 400 Cho sells Harbour = Van Aelst > Okafor",
+    """
+      Cho sells Harbour (400 to 800 ms)
+        sale        Van Aelst > Okafor
+        found       revision 2: Van Aelst > Okafor
+        supporters  A, B, C, D
+        dissenters  none
+        not heard   E
+        read again  at 600 ms, as too few had vouched for it
+        wrote       nothing, as too few archives vouched for revision 2
+      """,
+  )
+}
+
+test "a repeat of the sale that superseded a writes line is shown as written" with scenarios {
+  expect_block(
+    "{superseded}\nat 600 Cho sells Harbour = Van Aelst > Duarte",
+    """
+      Cho sells Harbour (600 to 620 ms)
+        sale        Van Aelst > Duarte
+        found       revision 2: Van Aelst > Duarte
+        supporters  A, B, C, D
+        dissenters  none
+        not heard   E
+        wrote       revision 2: Van Aelst > Duarte
+        note        already on record, so nothing was added
+      """,
+  )
+}
+
+// Zoe believes Eve's revision, which was the latest at 400 ms, and only reserves at 700 ms. This is
+// the second question in NOTES.md.
+test "a writes line that overlapped the first entry can replace a repeat too" with scenarios {
+  lines = """
+    {superseded}
+    delay 150 Zoe
+    at 250 Zoe sells Harbour = Okafor > Moreau
+    at 600 Cho sells Harbour = Van Aelst > Duarte
+    at 2000 Ben reads Harbour
+    """
+  expect_block(lines, """
+    Ben reads Harbour (2000 to 2020 ms)
+      answer      revision 3: Van Aelst > Okafor > Moreau
+      supporters  A, B, C, D
+      dissenters  none
+      not heard   E
+    """)
+}
+
+// Eve's revision supersedes Dev's, but Zoe has already believed Dev's, and goes on to build on it.
+test "a repeat isn't shown as written if its writes line superseded a sale" with scenarios {
+  lines = """
+    delay 70 Dev
+    delay 120 Eve
+    delay 150 Zoe
+    at 100 Dev sells Harbour = Van Aelst > Duarte
+    at 150 Eve writes Harbour = Van Aelst > Okafor
+    at 320 Zoe sells Harbour = Duarte > Moreau
+    at 650 Cho sells Harbour = Van Aelst > Okafor
+    at 2000 Ben reads Harbour
+    """
+  with_tool(() => {
+    stdout = run_command("", input: "{setup}{lines}").stdout
+    expect stdout.contains("  wrote       nothing, as too few archives vouched for revision 2\n")
+    expect stdout.contains("  answer      revision 3: Van Aelst > Duarte > Moreau\n")
+  })
 }
