@@ -98,6 +98,36 @@ pub fn with_sales(take scenario: Scenario, seed: Int) -> Scenario {
   scenario
 }
 
+// The same as `with_sales`, but each `writes` line ends with a sale, more of them overlap one, and
+// many others have become a repeat of one of the last few lines.
+pub fn with_repeats(take given: Scenario, seed: Int) -> Scenario {
+  var scenario = with_sales(given, seed), rng = random.stream(seed, 3), entered = List<Task>()
+  for at, edit errand in scenario.errands {
+    seller = rng.below(3)
+    sale = Sale { seller: dealers[seller], buyer: dealers[(seller + 1 + rng.below(2)) % 3] }
+    if errand.task.goal is :write(_) or rng.chance(0.15) {
+      errand.task.goal = :write(["{at}", sale.seller, sale.buyer])
+      entered.push(Task { ..errand.task, goal: :sell(sale) })
+    } else if errand.task.goal is :sell(_) and rng.chance(0.6) {
+      entered.push(errand.task)
+    } else if rng.chance(0.8) {
+      errand.task = rng.choice(entered.last_items(5)) else errand.task
+    }
+  }
+
+  scenario
+}
+
+pub type Dealing = no_sales | sales | repeats
+
+pub fn with_dealing(take scenario: Scenario, seed: Int, dealing: Dealing) -> Scenario {
+  match dealing {
+    :no_sales => scenario
+    :sales => with_sales(scenario, seed)
+    :repeats => with_repeats(scenario, seed)
+  }
+}
+
 fn history(position: Int, edit rng: Rng) -> History {
   if rng.chance(0.6) { ["{position}"] } else { ["Van Aelst", "Moreau"] }
 }

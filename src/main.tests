@@ -1,6 +1,6 @@
 // These tests run the real main on a simulated machine.
 import server/scenarios { CommandResult, run_command, start_command, write_file }
-import ./drawn { Lying }
+import ./drawn { Dealing, Lying }
 import ./model { Account, Repeat }
 import ./revision { Revision }
 
@@ -413,7 +413,7 @@ test "what's printed is what the archives sent, and only a deception gives the e
 ) with scenarios {
   has_too_many = each(false, true)
   var given = drawn.busy(seed, each(Lying.all), has_too_many)
-  if each(false, true) { given = drawn.with_sales(given, seed) }
+  given = drawn.with_dealing(given, seed, each(Dealing.all))
   accounts = model.replay(given, simulation.watch(given, seed))
   is_deceived = accounts.any(account => account.believed_a_forgery or account.missed_a_write())
   names = given.partners.map(partner => partner.name)

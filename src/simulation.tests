@@ -1,5 +1,5 @@
 import ./client { Goal, Sale, Task }
-import ./drawn { Lying }
+import ./drawn { Dealing, Lying }
 import ./liar { Conduct }
 import ./messages { Reply, Request }
 import ./model { Arrival, Sighting }
@@ -126,13 +126,13 @@ fn expect_no_deception(outcomes: [Outcome]) {
 
 test "nobody is deceived when many researchers read and write at once" (seed: Int) {
   var scenario = drawn.busy(seed, each(Lying.all))
-  if each(false, true) { scenario = drawn.with_sales(scenario, seed) }
+  scenario = drawn.with_dealing(scenario, seed, each(Dealing.all))
   expect_no_deception(run(scenario, seed))
 }
 
 test "one at a time, it behaves like a single honest archive" (seed: Int) {
   var scenario = drawn.quiet(seed, each(Lying.all))
-  if each(false, true) { scenario = drawn.with_sales(scenario, seed) }
+  scenario = drawn.with_dealing(scenario, seed, each(Dealing.all))
   var model = Map<Text, (Int, List<Text>)>()
   for outcome in run(scenario, seed) {
     edit record = model.get_or_insert(outcome.errand.task.artwork, (0, []))
@@ -290,6 +290,78 @@ test "the busy scenarios with sales do reach the hard cases" {
   }
 }
 
+fn busy_repeats(seed: Int, lying: Lying) -> Scenario {
+  drawn.with_repeats(drawn.busy(seed, lying), seed)
+}
+
+test "a repeat that's shown as written is in every later answer, unless a write replaced it" (
+  seed: Int,
+) {
+  outcomes = run(busy_repeats(seed, each(Lying.all)), seed)
+  for repeat in outcomes {
+    :on_record(found) = repeat.operation.phase else continue
+    first_entry = outcomes[found.stamp.write]
+    peers = outcomes.filter(other => other.errand.task.artwork == repeat.errand.task.artwork)
+    for later in peers.filter(other => other.errand.start > repeat.end) {
+      answer = later.operation.phase.believed()?.history else continue
+      expect answer.starts_with(found.history)
+        or peers.any(
+          writer => writer.errand.task.goal is :write(written)
+            and answer.starts_with(written)
+            and not (writer.operation.phase is :written(_)
+              and writer.end < first_entry.errand.start)
+        )
+    }
+  }
+}
+
+fn is_repeat(outcome: Outcome) -> Bool { outcome.operation.phase is :on_record(_) | :unvouched(_) }
+
+// Nothing is left to chance here, since a repeat that asks again would use up random numbers.
+test "if each repeat had been a read, everyone else would have fared just the same" (seed: Int) {
+  var scenario = busy_repeats(seed, each(Lying.all))
+  for at, edit rule in scenario.delays { rule.delay = fixed_delay(u32(10 + 7 * at)).delay }
+  for edit partner in scenario.partners {
+    if edit partner.conduct is some(conduct) { conduct.is_erratic = false }
+  }
+
+  outcomes = run(scenario, seed)
+  for id, outcome in outcomes {
+    if is_repeat(outcome) { scenario.errands[id].task.goal = :read }
+  }
+
+  for id, outcome in run(scenario, seed) {
+    expect outcome == outcomes[id] or is_repeat(outcomes[id])
+  }
+}
+
+test "once a busy spell is over, liars can't keep a repeat from being shown as written" (
+  seed: Int,
+) {
+  var scenario =
+    drawn.with_dealing(drawn.busy(seed, each(Lying.all)), seed, each(Dealing.sales, :repeats))
+  scenario.delays.push(DelayRule { delay: Delay { low: 0, high: 10 }, parties: ["Zoe"] })
+  scenario.errands.push(errand(100_000, "Zoe", :read))
+  :answered(latest) = run(scenario, seed)[40].operation.phase else panic("there was no answer")
+  entered = scenario.errands[latest.stamp.write].task.goal
+  if entered is not :sell(_) { return }
+  scenario.errands.push(errand(200_000, "Zoe", entered))
+  repeat = run(scenario, seed)[41]
+  expect repeat.operation.phase == :on_record(latest) and repeat.retries.is_empty()
+}
+
+test "the busy scenarios with repeats do reach the hard cases" {
+  lying = each(Lying.all)
+  repeats = List
+    .filled_by(40, seed => run(busy_repeats(seed, lying), seed))
+    .flat_map(run => run)
+    .filter(outcome => is_repeat(outcome))
+  shown = repeats.filter(outcome => outcome.operation.phase is :on_record(_))
+  expect shown.size >= 40 and shown.size < repeats.size
+  expect shown.any(outcome => outcome.retries.any(retry => retry.reason == :too_few_vouchers))
+  expect repeats.any(outcome => outcome.operation.holdings.any(held => held?.is_disputed == true))
+}
+
 // Steps through a run, and works out for itself what each archive has to reply: an honest one from
 // the requests that have reached it, and a liar from the conduct that the scenario gives it.
 pub fn watch(scenario: Scenario, seed: Int) -> List<Sighting> {
@@ -424,7 +496,7 @@ test "a link's messages take every time that its last line allows, and no other"
 
 test "with any number of liars, each client acts and is judged as the model says" (seed: Int) {
   var scenario = drawn.busy(seed, each(Lying.all), too_many: each(false, true))
-  if each(false, true) { scenario = drawn.with_sales(scenario, seed) }
+  scenario = drawn.with_dealing(scenario, seed, each(Dealing.all))
   accounts = model.replay(scenario, watch(scenario, seed))
   outcomes = run(scenario, seed)
   expect outcomes.map(outcome => outcome.errand) == scenario.errands
