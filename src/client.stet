@@ -75,14 +75,15 @@ pub type Operation {
   pub readonly quorums: Quorums,
   pub readonly phase: Phase,
   pub readonly reports: List<Report>,
-  pub readonly holdings: List<Holding?>,  // Unlike the reports, these go on while it's checking.
+  pub readonly holdings: List<Holding?>,  // Only a sale has these, and they outlast its vote.
   pub readonly stances: List<Stance>,
   pub readonly confirmed: List<Bool>,
   max_rounds: Rounds,
   round: Rounds,
 }
   claim @reports.size == @quorums.archives and @confirmed.size == @quorums.archives
-  claim @stances.size == @quorums.archives and @holdings.size == @quorums.archives
+  claim @stances.size == @quorums.archives
+  claim @holdings.size == if @task.goal is :sell(_) { @quorums.archives } else { 0 }
 
   // Nothing is believed unless the reports vouch for it.
   claim if @phase.believed() is some(believed) { vote.is_believable(@quorums, @reports, believed) }
@@ -187,13 +188,14 @@ pub fn Operation.new(id: Size, take task: Task, quorums: Quorums, max_rounds: Ro
   claim every stance in result.stances { stance == :unheard }
   claim every has_confirmed in result.confirmed { not has_confirmed }
 
+  tracked = if task.goal is :sell(_) { quorums.archives } else { 0 }
   Operation {
     id,
     task,
     quorums,
     phase: :asking,
     reports: List.filled_by(quorums.archives, _ => none),
-    holdings: List.filled_by(quorums.archives, _ => none),
+    holdings: List.filled_by(tracked, _ => none),
     stances: List.filled(quorums.archives, Stance.unheard),
     confirmed: List.filled(quorums.archives, false),
     max_rounds,
@@ -260,7 +262,7 @@ pub fn Operation.receive(edit self, archive: Size, take reply: Reply) -> Action 
       holding = Holding { stamp: reported.stamp, is_disputed }
       match @phase {
         :asking => {
-          @holdings[archive] = holding
+          if @task.goal is :sell(_) { @holdings[archive] = holding }
           @reports[archive] = reported
           believed = vote.decide(@quorums, @reports) else return :wait
           @phase = after_vote(@id, @task.goal, believed)
