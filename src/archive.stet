@@ -84,6 +84,9 @@ pub fn Archive.handle(edit self, request: Request) -> Reply? {
     }
   }
 
+  // A question changes nothing.
+  claim if request is :ask(_) { identical(self, old self) }
+
   claim match request {
     :ask(artwork) =>
       result == :report(@current(artwork), @disputes(artwork, @current(artwork).stamp))

@@ -107,6 +107,23 @@ pub type Operation {
     @task.goal is :sell(sale) and believed.history.last() != sale.seller
   }
 
+  // A sale finds itself on record just when its seller and its buyer end the believed history,
+  // unless there's no higher number.
+  claim if @phase.believed() is some(believed) {
+    (@phase is :checking(_) | :on_record(_) | :unvouched(_))
+      == (is_entered(@task.goal, believed.history) and believed.stamp.number < Int.max_value())
+  }
+
+  // It's shown as written just when a quorum has vouched for that revision.
+  claim if @phase is :checking(found) | :on_record(found) | :unvouched(found) {
+    (@phase is :on_record(_)) == vouching.is_vouched(@quorums, @holdings, found.stamp)
+  }
+
+  // Until the vote settles, whoever has been heard has a vote.
+  claim if @phase is :asking | :cannot_tell {
+    every at, holding in @holdings { holding is none or @reports[at] is not none }
+  }
+
   // A draft has the researcher's history, and the number after the believed one.
   claim if @phase.plan() is some(draft) {
     carries_out(@task.goal, draft)
@@ -153,6 +170,14 @@ pub spec fn carries_out(goal: Goal, draft: Draft) -> Bool {
   }
 }
 
+// It's a sale, and its seller and its buyer are the last two owners.
+pub spec fn is_entered(goal: Goal, history: [Text]) -> Bool {
+  goal is :sell(sale)
+    and history.size >= 2
+    and history[history.size - 2] == sale.seller
+    and history[history.size - 1] == sale.buyer
+}
+
 pub fn count_agreed(stances: [Stance]) -> Int { stances.count(stance => stance == :agreed) }
 
 pub fn count_willing(stances: [Stance]) -> Int { stances.count(stance => stance != :refused) }
@@ -185,6 +210,7 @@ pub fn Phase.plan(self) -> Draft? {
 pub fn Operation.new(id: Size, take task: Task, quorums: Quorums, max_rounds: Rounds) -> Operation {
   claim result.phase is :asking and result.round == 1
   claim every report in result.reports { report is none }
+  claim every holding in result.holdings { holding is none }
   claim every stance in result.stances { stance == :unheard }
   claim every has_confirmed in result.confirmed { not has_confirmed }
 
@@ -221,7 +247,7 @@ pub fn Operation.message(self) -> Request? {
 }
 
 // While it's wanted, a reply is recorded as it came, under its sender's name alone. But an archive
-// can't take back its agreement.
+// can't take back its agreement, or that it has the revision in which a sale found itself.
 pub spec fn is_recorded(before: Operation, after: Operation, archive: Size, reply: Reply) -> Bool {
   archive < before.quorums.archives
     and after.reports
@@ -229,6 +255,12 @@ pub spec fn is_recorded(before: Operation, after: Operation, archive: Size, repl
         before.reports.with_item_at(archive, reported)
       } else {
         before.reports
+      }
+    and after.holdings
+      == if reply is :report(reported, is_disputed) and wants_holding(before, archive) {
+        before.holdings.with_item_at(archive, Holding { stamp: reported.stamp, is_disputed })
+      } else {
+        before.holdings
       }
     and after.stances
       == if before.phase is :reserving(_) and reply is :agreed {
@@ -246,6 +278,14 @@ pub spec fn is_recorded(before: Operation, after: Operation, archive: Size, repl
       } else {
         before.confirmed
       }
+}
+
+spec fn wants_holding(operation: Operation, archive: Size) -> Bool {
+  operation.holdings.get(archive) is some(holding) and match operation.phase {
+    :asking => true
+    :checking(found) => not vouching.is_undisputed(holding, found.stamp)
+    else => false
+  }
 }
 
 // A reply to an earlier round counts too, since it was made after this operation began.
@@ -312,6 +352,7 @@ pub fn Operation.receive(edit self, archive: Size, take reply: Reply) -> Action 
 // The replies haven't sufficed, so the client tries again or gives up.
 pub fn Operation.time_out(edit self) -> Action {
   claim @reports == old @reports and @stances == old @stances and @confirmed == old @confirmed
+  claim @holdings == old @holdings
   claim is_told(old self, self, result) and (result == :wait) == ((old self).request() is none)
   claim is_counted(old self, self, result)
 

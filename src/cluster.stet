@@ -454,6 +454,7 @@ pub fn Cluster.time_out(edit self, operation: Size) -> Action {
 
   // A timer loses no reply, whether it has arrived or is on its way.
   claim @operations[operation].reports == (old @operations)[operation].reports
+  claim @operations[operation].holdings == (old @operations)[operation].holdings
   claim @operations[operation].stances == (old @operations)[operation].stances
   claim @operations[operation].confirmed == (old @operations)[operation].confirmed
   claim client.is_told((old @operations)[operation], @operations[operation], result)
