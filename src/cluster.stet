@@ -8,8 +8,9 @@ import ./quorum { Quorums }
 import ./revision { Revision, Stamp }
 import ./tally
 import ./vote
+import ./vouching { Holding }
 
-part guarantees, selling
+part guarantees, repeating, selling
 
 // Names a message that's on its way.
 pub type Ticket = Int
@@ -34,6 +35,9 @@ pub type Cluster {
   last_completed: Map<Text, Completed>,  // The newest completed write of each artwork.
   preceding: List<Completed?>,           // What that was when each operation began.
   forged: List<Bool>,                    // Whether each one believed what nobody had yet written.
+
+  // For each operation, the stamp that each archive had for its artwork when it began.
+  floors: ProofOnly<List<List<Stamp>>> = proof_only([]),
 }
   claim @lies.size == @quorums.archives and @archives.size == @quorums.archives
   claim @preceding.size == @operations.size and @forged.size == @operations.size
@@ -79,6 +83,44 @@ pub type Cluster {
       }
     }
   }
+
+  // What an honest archive has said of its holding stays true.
+  claim every _, reply in @replies {
+    if not @lies[reply.archive] and reply.body is :report(reported, is_disputed) {
+      still_has(@archives[reply.archive], @operations[reply.operation].task.artwork, Holding {
+        stamp: reported.stamp,
+        is_disputed,
+      })
+    }
+  }
+  claim every operation in @operations {
+    every at, holding in operation.holdings {
+      if not @lies[at] and holding is some(held) {
+        still_has(@archives[at], operation.task.artwork, held)
+      }
+    }
+  }
+
+  // It never reports anything older than what it had when the operation began.
+  claim @floors.size == @operations.size and every stamps in @floors { stamps.size == @lies.size }
+  claim every id, operation in @operations {
+    every at, archive in @archives {
+      not archive.current(operation.task.artwork).stamp.is_before(@floors[id][at])
+    }
+  }
+  claim every _, reply in @replies {
+    if not @lies[reply.archive] and reply.body is :report(reported, _) {
+      not reported.stamp.is_before(@floors[reply.operation][reply.archive])
+    }
+  }
+  claim every id, operation in @operations {
+    every at, report in operation.reports {
+      if not @lies[at] and report is some(reported) {
+        not reported.stamp.is_before(@floors[id][at])
+      }
+    }
+  }
+  claim every method { (old @floors).is_prefix_of(@floors) }
 
   // A write isn't numbered from itself: its vote is over before any archive has its revision.
   claim every id, operation in @operations {
@@ -201,6 +243,12 @@ spec fn is_current(write: Completed?, archive: Int, reported: Revision) -> Bool 
   }
 }
 
+// An archive reserves no number that it has reached, so a dispute can't arise later.
+spec fn still_has(archive: Archive, artwork: Str, held: Holding) -> Bool {
+  not archive.current(artwork).stamp.is_before(held.stamp)
+    and (held.is_disputed or not archive.disputes(artwork, held.stamp))
+}
+
 spec fn has_reserved(archive: Archive, operation: Operation) -> Bool {
   operation.phase.plan() is some(draft)
     and (operation.phase is :unreserved(_)
@@ -307,7 +355,15 @@ pub fn Cluster.begin(edit self, take task: Task) -> Size {
     is_complete(old @operations, (old task).artwork, completed.revision)
   }
 
+  // It comes after every repeat of this artwork that has been shown as written by now.
+  claim every repeat, earlier in old @operations {
+    if earlier.task.artwork == (old task).artwork and earlier.phase is :on_record(_) {
+      comes_after(self, repeat, result)
+    }
+  }
+
   id = @operations.size
+  @floors = proof_only(@floors + [@archives.map(archive => archive.current(task.artwork).stamp)])
   @preceding.push(@last_completed.get(task.artwork))
   @forged.push(false)
   @operations.push(Operation(id, task, @quorums, @max_rounds))

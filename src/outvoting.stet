@@ -4,6 +4,7 @@ import ./client { Stance, count_agreed, count_willing }
 import ./quorum { Quorums }
 import ./revision { Revision, Stamp }
 import ./vote { Report, count_heard, count_newer, count_supporting, is_believable }
+import ./vouching { Holding }
 
 pub spec fn marked(marks: [Bool]) -> Int { marks.count(mark => mark) }
 
@@ -119,6 +120,27 @@ pub proof fn only_liars_agree_twice(lies: [Bool], one: [Stance], other: [Stance]
   last = lies.size - 1
   if last >= 0 {
     only_liars_agree_twice(lies[..last], one[..last], other[..last])
+  }
+}
+
+// If no honest archive both has a revision undisputed and agrees to a rival sale, then only the
+// liars can be counted twice.
+pub proof fn only_liars_back_both(
+  lies: [Bool],
+  holdings: [Holding?],
+  found: Stamp,
+  rival: [Stance],
+) {
+  require lies.size == holdings.size, lies.size == rival.size
+  require every at in 0..lies.size {
+    lies[at] or not vouching.is_undisputed(holdings[at], found) or rival[at] != :agreed
+  }
+
+  claim vouching.count_undisputed(holdings, found) + count_agreed(rival) <= lies.size + marked(lies)
+
+  last = lies.size - 1
+  if last >= 0 {
+    only_liars_back_both(lies[..last], holdings[..last], found, rival[..last])
   }
 }
 

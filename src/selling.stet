@@ -72,33 +72,40 @@ pub proof fn sale_is_in_later_answers(cluster: Cluster, sale: Size, later: Size)
       and covers(cluster.preceding[later], sold.stamp)
       and cluster.operations[later].phase.believed() is some(answer) {
     is_not_deceived(cluster, later, answer)
-    sale_is_carried_on(cluster, sale, artwork, sold, answer)
+    prove every other: Size { is_no_rival(cluster, other, artwork, sold.stamp) } by {
+      if other != sale { never_sold_twice(cluster, artwork, sale, other) }
+    }
+
+    sale_is_carried_on(cluster, artwork, sold, answer)
   }
 }
 
-proof fn sale_is_carried_on(
-  cluster: Cluster,
-  sale: Size,
-  artwork: Str,
-  sold: Revision,
-  newer: Revision,
-) {
+// This operation isn't another sale that has sent the same number.
+spec fn is_no_rival(cluster: Cluster, id: Size, artwork: Str, stamp: Stamp) -> Bool {
+  if id != stamp.write and sent_by_sale(cluster, id, artwork) is some(sent) {
+    sent.stamp.number != stamp.number
+  }
+}
+
+proof fn sale_is_carried_on(cluster: Cluster, artwork: Str, sold: Revision, newer: Revision) {
   require marked(cluster.lies) <= cluster.quorums.max_liars
-  require sent_by_sale(cluster, sale, artwork) == sold
+  require was_written(cluster.operations, artwork, sold), sold != Revision.blank()
+  require every other: Size { is_no_rival(cluster, other, artwork, sold.stamp) }
   require was_written(cluster.operations, artwork, newer), newer.stamp.number >= sold.stamp.number
   decreases newer.stamp.number
   claim sold.history.is_prefix_of(newer.history)
-    or is_replaced(cluster, sale, artwork, newer.history)
+    or is_replaced(cluster, sold.stamp.write, artwork, newer.history)
 
+  sale = sold.stamp.write
   numbers_are_not_invented(cluster, sale)
   writer = newer.stamp.write
   if writer != sale
       and cluster.operations[writer].task.goal is :sell(_)
       and cluster.operations[writer].phase.draft() is some(draft) {
     // Another sale has a higher number, so what it added to is no older than this one.
-    never_sold_twice(cluster, artwork, sale, writer)
+    prove is_no_rival(cluster, writer, artwork, sold.stamp)
     sale_only_adds_its_buyer(cluster, writer)
-    sale_is_carried_on(cluster, sale, artwork, sold, draft.basis)
+    sale_is_carried_on(cluster, artwork, sold, draft.basis)
   }
 }
 
