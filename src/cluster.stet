@@ -5,7 +5,7 @@ import ./client { Action, Operation, Rounds, Task }
 import ./messages { Reply, Request }
 import ./outvoting { marked }
 import ./quorum { Quorums }
-import ./revision { Revision, Stamp }
+import ./revision { Number, Revision, Stamp }
 import ./tally
 import ./vote
 import ./vouching { Holding }

@@ -111,6 +111,16 @@ pub proof fn all_honest_are_willing(lies: [Bool], stances: [Stance]) {
   if last >= 0 { all_honest_are_willing(lies[..last], stances[..last]) }
 }
 
+pub proof fn all_honest_vouch(lies: [Bool], holdings: [Holding?], found: Stamp) {
+  require lies.size == holdings.size,
+    every at in 0..lies.size { lies[at] or vouching.is_undisputed(holdings[at], found) }
+  claim vouching.count_undisputed(holdings, found) >= lies.size - marked(lies)
+  claim vouching.count_no_older(holdings, found) >= lies.size - marked(lies)
+
+  last = lies.size - 1
+  if last >= 0 { all_honest_vouch(lies[..last], holdings[..last], found) }
+}
+
 // If no honest archive agrees to both of two sales, then only the liars can be counted twice.
 pub proof fn only_liars_agree_twice(lies: [Bool], one: [Stance], other: [Stance]) {
   require lies.size == one.size, lies.size == other.size

@@ -72,3 +72,81 @@ pub proof fn repeat_is_in_later_answers(cluster: Cluster, repeat: Size, later: S
     sale_is_carried_on(cluster, artwork, found, answer)
   }
 }
+
+// A repeat only ever asks, which changes no archive. So none keeps a revision of its making, or
+// holds a number for it, and `is_uncontested` takes no account of it.
+pub proof fn repeat_leaves_no_trace(cluster: Cluster, repeat: Size, artwork: Str, number: Number) {
+  require repeat < cluster.operations.size
+  require cluster.operations[repeat].phase is :checking(_) | :on_record(_) | :unvouched(_)
+  claim cluster.operations[repeat].phase.plan() is none
+  claim every _, request in cluster.requests {
+    if request.operation == repeat { request.body is :ask(_) }
+  }
+
+  claim every archive in cluster.archives {
+    archive.holder(artwork, number) != repeat
+      and (archive.current(artwork) == Revision.blank()
+        or archive.current(artwork).stamp.write != repeat)
+  }
+
+  stamp = Stamp { number, write: repeat }
+  prove every archive in cluster.archives { archive.holder(artwork, stamp.number) != stamp.write }
+}
+
+// Nothing is on its way to this archive: it has had the latest revision that was sent, no sale of
+// the artwork is reserving, and the cancellation of any that gave up has arrived.
+pub spec fn is_at_rest(cluster: Cluster, artwork: Str, latest: Stamp, archive: Archive) -> Bool {
+  not archive.current(artwork).stamp.is_before(latest) and every other in cluster.operations {
+    if other.task.artwork == artwork and other.phase.plan() is some(draft) {
+      match other.phase {
+        :reserving(_) => false
+        :unreserved(_) => archive.is_canceled(artwork, draft.revision.stamp)
+        else => not latest.is_before(draft.revision.stamp)
+      }
+    }
+  }
+}
+
+// Then if a sale made that revision, an honest archive reports it, and doesn't dispute it.
+pub proof fn latest_sale_is_undisputed(cluster: Cluster, artwork: Str, sold: Revision, at: Size) {
+  require at < cluster.archives.size, marked(cluster.lies) <= cluster.quorums.max_liars
+  require sent_by_sale(cluster, sold.stamp.write, artwork) == sold
+  require is_at_rest(cluster, artwork, sold.stamp, cluster.archives[at])
+  claim cluster.archives[at].current(artwork) == sold
+  claim not cluster.archives[at].disputes(artwork, sold.stamp)
+
+  archive = cluster.archives[at]
+  prove was_written(cluster.operations, artwork, archive.current(artwork))
+  if archive.holder(artwork, sold.stamp.number) is some(holder) and holder != sold.stamp.write {
+    theirs = Stamp { number: sold.stamp.number, write: holder }
+    prove archive.holder(artwork, theirs.number) == theirs.write
+    prove not archive.is_canceled(artwork, theirs)
+    prove holder < cluster.operations.size
+      and is_request_of(cluster.operations[holder], :reserve(artwork, theirs))
+    never_sold_twice(cluster, artwork, sold.stamp.write, holder)
+  }
+}
+
+// Once those reports are in from the honest archives, a repeat has been shown as written, whatever
+// the liars say. Its vote may have settled before the last of them came.
+pub proof fn honest_vouching_suffices(cluster: Cluster, repeat: Size, sold: Revision) {
+  require repeat < cluster.operations.size, marked(cluster.lies) <= cluster.quorums.max_liars
+  require client.is_entered(cluster.operations[repeat].task.goal, sold.history)
+  require sold.stamp.number < Int.max_value()
+  require every at, report in cluster.operations[repeat].reports {
+    cluster.lies[at]
+      or ((report is none or report == sold)
+        and vouching.is_undisputed(cluster.operations[repeat].holdings[at], sold.stamp))
+  }
+
+  claim cluster.operations[repeat].phase == :on_record(sold)
+
+  seller = cluster.operations[repeat]
+  if seller.phase.believed() is some(believed) {
+    outvoting.has_honest_supporter(cluster.quorums, cluster.lies, seller.reports, believed)
+  } else {
+    honest_agreement_suffices(cluster, repeat, sold)
+  }
+
+  outvoting.all_honest_vouch(cluster.lies, seller.holdings, sold.stamp)
+}
