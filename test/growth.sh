@@ -47,3 +47,7 @@ expect_quick sales 100000 "$five"'
 expect_quick rival_sales 2 "$five"'
   print "delay 10\nat 0 Ann writes Dusk = Aelst"
   for (i = 0; i < n / 2; i++) print "at 200 Ann sells Dusk = Aelst > Buyer" i'
+
+expect_quick repeated_sales 100002 "$five"'
+  print "at 0 Ann writes Dusk = Aelst\nat 200 Ann sells Dusk = Aelst > Okafor"
+  for (i = 0; i < n; i++) print "at 1000 Cho sells Dusk = Aelst > Okafor"'

@@ -72,3 +72,22 @@ awk 'BEGIN {
 "$PROGRAM" resold > out
 owners=$(awk 'BEGIN { printf "Owner0"; for (i = 1; i <= 200; i++) printf " > Owner%d", i }')
 [ "$(grep '^  answer' out)" = "  answer      revision 201: $owners" ]
+
+# The last of those sales is entered 1,000 times more, while the liars are stale too.
+awk 'BEGIN {
+  for (i = 1; i <= 25; i++) print "liar A" i " stale"
+  for (i = 0; i < 1000; i++) print "at " 250000 + i " Cho sells Dusk = Owner199 > Owner200"
+}' >> resold
+
+"$PROGRAM" resold > out
+[ "$(grep -c '^  note        already on record, so nothing was added$' out)" = 1000 ]
+[ "$(grep '^  answer' out)" = "  answer      revision 201: $owners" ]
+
+# With a liar too many, a repeat has too few to vouch for it, and gives up after its last round.
+printf 'archives A B C D E\ntolerate 1\nrounds 1000\nliar A inflates 0\nliar B stale\n' > unvouched
+printf 'at 0 Ann writes Dusk = Aelst\nat 500 Ann sells Dusk = Aelst > Okafor\n' >> unvouched
+printf 'delay 10\nat 1000 Cho sells Dusk = Aelst > Okafor\n' >> unvouched
+
+"$PROGRAM" unvouched > out
+[ "$(grep -c '^  read again .* as too few had vouched for it$' out)" = 999 ]
+grep -q '^  wrote       nothing, as too few archives vouched for revision 2$' out
