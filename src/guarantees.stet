@@ -137,6 +137,8 @@ pub proof fn honest_agreement_suffices(cluster: Cluster, id: Size, agreed: Revis
   claim cluster.operations[id].phase.believed() == agreed
 
   reports = cluster.operations[id].reports
+
+  // The honest archives are a quorum by themselves.
   outvoting.all_honest_are_heard(cluster.lies, reports)
   everyone = cluster.lies.map(_ => true)
   outvoting.quiet_vote_settles(cluster.quorums, cluster.lies, reports, agreed, everyone)

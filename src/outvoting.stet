@@ -199,12 +199,14 @@ pub proof fn believed_stamps_agree(
   require is_believable(quorums, reports, one), is_believable(quorums, swapped, other)
   claim one.stamp == other.stamp
 
-  // Each winner's supporters are honest, so they're in both votes, and would veto an older winner.
+  // Each winner's supporters are honest, so they're in both votes.
   has_honest_supporter(quorums, lies, reports, one)
+  has_honest_supporter(quorums, lies, swapped, other)
+
+  // They would veto an older winner.
   if one.stamp.is_before(other.stamp) { supporters_are_newer(swapped, other, reports, one) }
 
   // The same goes the other way around.
-  has_honest_supporter(quorums, lies, swapped, other)
   if other.stamp.is_before(one.stamp) { supporters_are_newer(reports, one, swapped, other) }
 }
 
