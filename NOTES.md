@@ -59,10 +59,11 @@ With any number of liars:
 - A sale finds itself on record if the history that it believes ends with its seller and then its buyer,
   whether a sale or a `writes` line put them there.
 - An archive vouches for the revision that such a sale found by reporting it, unless it holds that
-  number for another sale. Up to the stated number of liars may report a newer one instead. Until a
-  quorum has vouched, the sale waits and asks again, in what's left of its rounds of reading.
+  number for another sale. Until a quorum has vouched, the sale waits and asks again, in what's left of
+  its rounds of reading. Those that report a newer revision, or do hold the number, count too, but no
+  more of them than the stated number of liars.
 - If a `writes` line superseded a sale under the same number, the archives still hold that number for the
-  sale, so they never vouch for that line's revision.
+  sale, which a slower one may yet build on. So a repeat of that line's last two owners writes nothing.
 - The vote that's shown for a repeated sale, and that DECEIVED judges, is the one that first settled.
 - Two entries of one sale that both believe the history from before it are rivals, like any others.
 - An honest archive remembers a cancellation, and refuses a request of that sale that arrives after it.

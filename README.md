@@ -46,6 +46,24 @@ Ann's is written, and Cho's ends with "nothing, as too few archives reserved rev
 Two rival sales may both give up. A sale also writes nothing if no owner is on record, or if the last
 owner isn't its seller. None of these changes the exit code.
 
+A sale that's entered again isn't a failure. If the history that it believes already ends with its seller
+and then its buyer, it reserves nothing, makes no new revision, and is shown as written:
+
+    Cho sells Harbour (600 to 620 ms)
+      sale        Van Aelst > Okafor
+      found       revision 2: Van Aelst > Okafor
+      supporters  A, B, C, D
+      dissenters  none
+      not heard   E
+      wrote       revision 2: Van Aelst > Okafor
+      note        already on record, so nothing was added
+
+Only the last two owners count, so a seller who has bought the work back can sell it to the same buyer
+again. A repeat is only shown as written once a quorum has vouched for that revision, so that a later read
+can't miss it. If the first entry is still on its way, the repeat may have to wait and read again. If its
+rounds run out, it ends with "nothing, as too few archives vouched for revision 2". So does a repeat of
+what a `writes` line put on record, if a sale took the same number.
+
 **A `writes` line still replaces a whole history, and ignores reservations, so it can supersede a sale.**
 
 ## How it works
@@ -62,6 +80,9 @@ Tolerating *f* liars takes *n* ≥ 4*f* + 1 archives. A quorum is (*n* + 2*f* + 
   agreed, the sale stores the believed history with its buyer added, as a write does. It gives up after
   its last round of reserving, or as soon as those that haven't refused are fewer than a quorum, and
   sends every archive a cancellation, which frees what it held.
+- **A sale that finds itself on record** only goes on reading, until a quorum has vouched for the revision
+  that it found (src/vouching.stet). An archive vouches by reporting it, and not holding its number for
+  another sale. Up to *f* of the quorum may report a newer one instead, or hold that number.
 
 ## Scenarios
 A scenario has one instruction on each line, and `archives` comes first. Times are in milliseconds. An
@@ -93,8 +114,8 @@ with no space, after a title or an owner is part of it.
 ## What's proved
 These hold for any number of archives and clients, however messages are delayed, reordered or lost,
 and whatever the liars send. They assume that nobody can send under another's name, and that clients
-are honest. The claims are in src/cluster.stet, src/guarantees.stet, src/selling.stet and
-src/client.stet. A sale counts as a write, from when it sends its revision to be stored.
+are honest. The claims are in src/cluster.stet, src/guarantees.stet, src/selling.stet,
+src/repeating.stet and src/client.stet. A sale counts as a write, from when it sends its revision to be stored.
 
 With no more liars than stated:
 - A read's answer is a revision that a researcher's client sent for that artwork, or "no record". It's
@@ -117,16 +138,26 @@ With no more liars than stated:
 - An honest archive agrees to a sale that believed the highest number sent so far, if no other sale of
   that artwork is reserving and it has had the cancellation of each that gave up, in whatever order.
   The honest archives' agreements are enough to go on, and the liars' refusals are too few to stop it.
+- A repeat that's shown as written gives a revision that was really written and that ends with its seller
+  and its buyer. No other sale ever sends that number.
+- The answer to a read that begins after that begins with the history that was shown, or with that of a
+  `writes` line that wasn't complete when the line that made that revision began.
+- If a sale made the latest revision, an honest archive that has it vouches for it, so long as no sale of
+  that artwork is reserving and it has had the cancellation of each that gave up. Once the honest
+  archives have all told a repeat that, and nothing else, it's shown as written, whatever the liars say.
 
 With any number of liars:
 - Nothing is believed unless a quorum has replied, and more than the stated number repeat it.
 - A write is complete just when its client has recorded a quorum's confirmations.
 - A sale sends its revision just when it has recorded a quorum's agreement, and then never cancels.
+- A sale finds itself on record just when its seller and its buyer end the history that it believes,
+  unless there's no higher number. It's then shown as written just when it has recorded that a quorum
+  has vouched. It only ever asks, which changes no honest archive, and no number is held for it.
 - A client's rules never have it try more than 1000 times to read, to reserve or to store.
 - An honest archive's reply to a request is sent on to the client that asked, and no other message can
   displace it on the way. If it's delivered while the client wants it, it's recorded as it was sent,
   under that archive's name, in place of any that arrived earlier, except that an agreement to a sale
-  stands. Nothing else changes a client's record of the replies.
+  stands, and so does an undisputed report of the revision that a repeat has found. Nothing else changes a client's record of the replies.
 - A client is judged deceived just when it believed what nobody had written by then, or a newer write
   had completed before it began. Nothing that happens later changes that verdict.
 
@@ -146,7 +177,7 @@ Of a whole run, from the scenario as it was parsed (src/simulation.stet and src/
   4,000 times 3.5 GB.
 - The proofs say what follows once replies are delivered. If the honest archives are slower than a
   client's rounds allow, it says "cannot tell", and a liar's silence can make it depend on them. That a sale
-  isn't blocked is proved for each step, and only tested from start to end.
+  or a repeat isn't blocked is proved for each step, and only tested from start to end.
 - "Completed before it began" is proved in the order of the cluster's steps. That this agrees with the
   printed times is only tested. Within one millisecond, a read begins before a write completes.
 - They end at each client's outcome, and say nothing of the text that's read or printed.
@@ -168,7 +199,7 @@ Of a whole run, from the scenario as it was parsed (src/simulation.stet and src/
   141.
 
 The random scenarios (src/drawn.tests) have liars who agree, who form two camps, and who each tell their
-own lies, and are drawn with and without sales. Those with no more liars than stated are judged from
+own lies, and are drawn with and without sales and repeats. Those with no more liars than stated are judged from
 their times and histories, and if nothing overlaps, compared with a single honest archive. Busy ones,
 with too many liars as well, are also run through the command. A plain model (src/model.tests) is given
 what each archive sent, and has to agree with every printed answer, name, retry and DECEIVED, and with
