@@ -1,0 +1,106 @@
+# Reviews
+
+## 2027-01-07, at 12ddc7d
+**No bug found.** Some gaps could hurt a user, and are listed below for the owner to decide.
+
+### What I tried
+- 60,000 random scenarios through the built program: 1 to 12 archives, every lie within the stated
+  number, uneven delays, and overlapping reads, writes, sales and repeats. A script of my own judged the
+  printed reports for forged or outdated answers, sales lost or doubled, and counts of supporters,
+  reservations and confirmations. Each then had a quiet read, repeat and sale, which liars mustn't block.
+  Nothing broke NOTES.md's rules, as its two open questions read them.
+- The ends of each range (times, delays, rounds, seeds, the highest revision number), and ties in time.
+- Odd text: a byte-order mark, CRLF and lone CR, tabs, no-break and zero-width spaces, remarks, keywords
+  as names, Latin-1, a scenario twice over, one cut short, and the report piped back in.
+- A link, a folder, closed input and output, and a full disk. The exit codes were as README.md says.
+- Size: 120,000 operations on 20,000 artworks took 2 s. Twenty overlapping reads and writes, with a
+  quarter of the archives each telling its own lie, took 0.5 s at 1,001 archives and 26 s at 4,001.
+
+### For the owner to decide
+README.md or NOTES.md allows each of these. The likeliest to matter come first. Each exits with 0, and
+its scenario begins with these lines:
+
+    archives A B C D E
+    tolerate 1
+    delay 10
+    at 0 Ann writes H = P
+
+1. **One liar can make a repeat of a finished sale end with "nothing", if the next sale overlaps it.**
+
+       liar A stale
+       delay 60 Cho D
+       delay 70 Cho E
+       at 200 Ann sells H = P > Q
+       at 1000 Cho sells H = P > Q
+       at 1000 Dan sells H = Q > R
+
+   Ann's sale was written at 260 ms, and every honest archive has it for good. Cho finds "revision 2:
+   P > Q", uses all five rounds, and gets "nothing, as too few archives vouched for revision 2". Without
+   the `liar` line it's shown as written, as the ticket asks. The reasons in NOTES.md's question 1 don't
+   apply, since this sale can't be lost. Should it be shown as written?
+
+2. **Two entries of one sale at the same time can both fail, with no liar.**
+
+       delay 5..25
+       at 200 Ann sells H = P > Q
+       at 200 Cho sells H = P > Q
+       at 2000 Ben reads H
+
+   For about four seeds in ten, both get "nothing, as too few archives reserved revision 2", and the sale
+   isn't recorded. For the rest, one wins, and the other gets that message and has to be looked into by
+   hand. Should identical entries be rivals?
+
+3. **A repeat of what a `writes` line put on record can fail however quiet it is, and however often it's
+   entered.**
+
+       at 200 Ann sells H = P > Q
+       at 215 Ben writes H = P > R
+       at 5000 Cho sells H = P > R
+
+   All five archives are honest and have "revision 2: P > R", yet Cho is told that too few vouched for
+   it. Is that acceptable (NOTES.md's question 1), and if so, should the message give the real reason?
+
+4. **A sale that was shown as written twice can vanish, though the `writes` line that replaces it had
+   finished, and lost, before the repeat began.**
+
+       delay 40 Ben
+       delay 150 Zoe
+       at 172 Zoe sells H = R > S
+       at 200 Ben writes H = P > R
+       at 285 Ann sells H = P > Q
+       at 500 Cho sells H = P > Q
+       at 2000 Eve reads H
+
+   Ben ends at 360 ms. Cho is told "already on record" at 520 ms, but Eve gets "revision 3: P > R > S".
+   This is NOTES.md's question 2.
+
+5. **A sale can silently undo a correction.**
+
+       delay 40 Ben
+       at 200 Ben writes H = O > P
+       at 270 Cho sells H = P > Q
+       at 2000 Eve reads H
+
+   Ben is told "wrote revision 2: O > P", after Cho has finished, but Eve gets "revision 2: P > Q". The
+   ticket for sales only accepted the other direction, that a `writes` line can supersede a sale.
+
+6. **A no-break space, as in pasted text, makes a different owner who looks the same.** After `sells H =
+   P > Q` with U+00A0 at its end, `sells H = Q > R` gets "nothing, as the last owner is Q". A title with
+   one reads as "no record", as does one whose accent is encoded the other way. A buyer who is nothing but
+   a no-break space is accepted. Should such spaces count as spaces, as they do beside `#`?
+
+7. **With too many liars, an artwork can be sold twice with no DECEIVED and the exit code 0.**
+
+       liar A erratic
+       liar B erratic
+       liar C erratic
+       delay 30 Ann E
+       delay 30 Cho D
+       at 200 Ann sells H = P > Q
+       at 200 Cho sells H = P > R
+
+   Both are told that they wrote revision 2, and Q is lost. Only the setup's line about too many liars
+   warns of it. Should this count as a deception?
+
+8. **A small scenario can use up the memory.** Selling one artwork 4,000 times took 4 GB. With `rounds
+   1000`, `timeout 1` and `delay 2000`, 1,000 reads at once took 1.2 GB, and 2,000 took 2.5 GB.
