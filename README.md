@@ -61,10 +61,12 @@ and then its buyer, it reserves nothing, makes no new revision, and is shown as 
 Only the last two owners count, so a seller who has bought the work back can sell it to the same buyer
 again. A repeat is only shown as written once a quorum has vouched for that revision, so that a later read
 can't miss it. If the first entry is still on its way, the repeat may have to wait and read again. If its
-rounds run out, it ends with "nothing, as too few archives vouched for revision 2". So does a repeat of
-what a `writes` line put on record, if a sale took the same number.
+rounds run out, it ends with "nothing, as too few archives vouched for revision 2". That can also happen
+when the sale is on record: if the artwork's next sale or write overlaps the repeat, or if a `writes` line
+put it on record and a sale took the same number.
 
 **A `writes` line still replaces a whole history, and ignores reservations, so it can supersede a sale.**
+A sale can also supersede a `writes` line that it overlaps. Both are then shown as written.
 
 ## How it works
 Tolerating *f* liars takes *n* ≥ 4*f* + 1 archives. A quorum is (*n* + 2*f* + 1) / 2 of them, rounded up.
@@ -115,72 +117,86 @@ with no space, after a title or an owner is part of it.
 These hold for any number of archives and clients, however messages are delayed, reordered or lost,
 and whatever the liars send. They assume that nobody can send under another's name, and that clients
 are honest. The claims are in src/cluster.stet, src/guarantees.stet, src/selling.stet,
-src/repeating.stet and src/client.stet. A sale counts as a write, from when it sends its revision to be stored.
+src/repeating.stet, src/client.stet, src/simulation.stet and src/main.stet.
 
-With no more liars than stated:
-- A read's answer is a revision that a researcher's client sent for that artwork, or "no record". It's
-  no older than any write that had completed when the read began.
-- A new revision's number is one more than that of a revision that was really written (or 1), and is
-  higher than that of any write that had completed when this one began.
-- If no other client has sent a newer write than the last that had completed when a read or a write
-  began, then any quorum of replies gives that last one, and a new number is exactly one more.
-- The honest archives' replies are enough for that, and their confirmations complete a write.
-- If a client has the same revision from every honest archive, it believes that one, even if the write
-  was never confirmed.
-- If a writer has the same honest replies in two runs, and the liars only invent, then it can't choose
-  different numbers. It may choose none yet, since an invention can leave the vote unsettled, and then
-  go on to hear of a newer real revision. If Ben's read in examples/overlap.txt is made a write, he
-  writes revision 2 under `inflates 0`, but reads again and writes revision 3 under `inflates 99`.
+A revision is *really written* once a client has sent it to be stored, and *complete* once that client
+has a quorum's confirmations. The *newer* of two has the higher number, or on a tie, comes from the line
+that began later. The *latest* is the newest that was really written. A sale counts as a write once it
+sends its revision. A *repeat* is a sale that finds itself on record, and sends none.
+
+### With no more liars than stated
+Reads and writes:
+- A read's answer is "no record", or a revision that was really written for that artwork. It's no older
+  than any write that was complete when the read began.
+- A new revision's number is one more than that of a revision that was really written (or 1). It's higher
+  than that of any write that was complete when this one began.
+- Suppose that nobody sends anything newer than the last complete write, before or while a client reads.
+  Then any quorum of replies gives that write, and a new number is exactly one more.
+- A client that has the same revision from every honest archive believes it, even if it isn't complete.
+- The honest archives are a quorum by themselves, to read, to reserve and to confirm.
+- The same honest replies never lead a writer to two different numbers, whatever the liars invent. But an
+  invention can make it read again, and so hear of a newer real revision. If Ben's read in
+  examples/overlap.txt is made a write, he writes revision 2 under `inflates 0`, and revision 3 under
+  `inflates 99`.
+
+Sales:
 - No two sales of an artwork send the same revision number.
-- If a sale had completed when a read began, the answer begins with that sale's history, or with that of
-  a `writes` line that wasn't complete when the sale began.
 - A sale only adds its buyer to a history that was really written and that ends with its seller.
-- An honest archive agrees to a sale that believed the highest number sent so far, if no other sale of
-  that artwork is reserving and it has had the cancellation of each that gave up, in whatever order.
-  The honest archives' agreements are enough to go on, and the liars' refusals are too few to stop it.
-- A repeat that's shown as written gives a revision that was really written and that ends with its seller
-  and its buyer. No other sale ever sends that number.
-- The answer to a read that begins after that begins with the history that was shown, or with that of a
-  `writes` line that wasn't complete when the line that made that revision began.
-- If a sale made the latest revision, an honest archive that has it vouches for it, so long as no sale of
-  that artwork is reserving and it has had the cancellation of each that gave up. Once the honest
-  archives have all told a repeat that, and nothing else, it's shown as written, whatever the liars say.
+- Once a sale is complete, the answer to every read that begins later starts with that sale's history.
+  The exception is that it may start with the history of a `writes` line that wasn't complete when the
+  sale began.
+- An honest archive agrees to a sale that believed the latest revision, if no other sale of that artwork
+  is under way. One that gave up no longer counts once the archive has its cancellation, even if that
+  overtook its request. The liars' refusals are too few to stop a sale.
 
-With any number of liars:
+Repeats:
+- A repeat that's shown as written gives a revision that was really written, and that ends with its seller
+  and its buyer. No rival sale ever sends that number.
+- The answer to every read that begins later starts with that history, with the same exception as for a
+  sale. But that counts from when the line that made the revision began, and not from the repeat.
+- If a sale made the latest revision, and no sale of that artwork is under way, an honest archive that has
+  the revision vouches for it. A repeat that has heard just that from every honest archive is shown as
+  written, whatever the liars say.
+
+A whole run:
+- No client is judged DECEIVED, and the exit code isn't 1.
+- Whatever is believed is "no record", a history that the scenario writes for that artwork, or one that
+  its sales make from that.
+
+### With any number of liars
 - Nothing is believed unless a quorum has replied, and more than the stated number repeat it.
-- A write is complete just when its client has recorded a quorum's confirmations.
-- A sale sends its revision just when it has recorded a quorum's agreement, and then never cancels.
-- A sale finds itself on record just when its seller and its buyer end the history that it believes,
-  unless there's no higher number. It's then shown as written just when it has recorded that a quorum
-  has vouched. It only ever asks, which changes no honest archive, and no number is held for it.
+- A write is complete just when its client has a quorum's confirmations.
+- A sale sends its revision just when it has a quorum's agreement, and then never cancels.
+- A sale is a repeat just when the history that it believes ends with its seller and its buyer, unless
+  there's no higher number. It's shown as written just when a quorum has vouched.
+- A repeat only asks. It changes no honest archive, and no number is held for it.
 - A client's rules never have it try more than 1000 times to read, to reserve or to store.
-- An honest archive's reply to a request is sent on to the client that asked, and no other message can
-  displace it on the way. If it's delivered while the client wants it, it's recorded as it was sent,
-  under that archive's name, in place of any that arrived earlier, except that an agreement to a sale
-  stands, and so does an undisputed report of the revision that a repeat has found. Nothing else changes a client's record of the replies.
-- A client is judged deceived just when it believed what nobody had written by then, or a newer write
-  had completed before it began. Nothing that happens later changes that verdict.
-
-Of a whole run, from the scenario as it was parsed (src/simulation.stet and src/main.stet):
-- The cluster has the scenario's quorums and marks just the scenario's liars, from start to end.
-- If the scenario has no more liars than it states, no client is judged deceived, whatever is believed
-  is "no record", a history that the scenario writes for that artwork or one that its sales make from
-  that, and the exit code isn't 1.
-- When the run ends, there are as many outcomes as reads, writes and sales, and no client is still waiting.
+- An honest archive's reply goes to the client that asked, and nobody can alter or displace it on the way.
+  A client that's waiting for it records it as sent, under that archive's name, and nothing else changes
+  that record. It replaces that archive's earlier reply, unless that one agreed to a sale or vouched for
+  what a repeat has found.
+- A client is judged DECEIVED just when it believed what nobody had written by then, or something older
+  than a write that was complete before it began. Nothing that happens later changes that verdict.
+- A run uses the scenario's quorums, and only the scenario's liars lie. When it ends, there are as many
+  outcomes as reads, writes and sales, and no client is still waiting.
 - The program doesn't panic, whatever its input, unless the simulated clock or a count of messages or
   events reaches 2^63 (src/tally.stet). That takes over two billion steps, and is checked as it runs.
 
 ## Where the proofs stop
 - It isn't proved that a run ends, or that it fits in memory. Every retry and outcome is kept to the end,
-  so with five archives, 10,000 reads that each use all of 1000 rounds take about 400 MB. Each outcome
-  has its own copies of the history, so selling one artwork 1,000 times in turn takes about 230 MB, and
-  4,000 times 3.5 GB.
+  so with five archives, 10,000 reads that each use all of 1000 rounds take about 400 MB. If all their
+  messages are on the way at once, 1,000 such reads take 1.2 GB. Each outcome has its own copies of the
+  history, so selling one artwork 1,000 times in turn takes about 250 MB, and 4,000 times 4 GB.
 - The proofs say what follows once replies are delivered. If the honest archives are slower than a
   client's rounds allow, it says "cannot tell", and a liar's silence can make it depend on them. That a sale
   or a repeat isn't blocked is proved for each step, and only tested from start to end.
-- "Completed before it began" is proved in the order of the cluster's steps. That this agrees with the
+- Nothing promises success while another write or sale of the artwork is on its way. A lie can then make
+  the difference between an answer and "cannot tell", or between "wrote" and "nothing".
+- DECEIVED only judges what a client believed. With too many liars, two sales can both be shown as written
+  under one number, and one of them lost, with no DECEIVED and the exit code 0.
+- "Complete before it began" is proved in the order of the cluster's steps. That this agrees with the
   printed times is only tested. Within one millisecond, a read begins before a write completes.
-- They end at each client's outcome, and say nothing of the text that's read or printed.
+- The proofs end at each client's outcome, and say nothing of the text that's read or printed.
 
 ## What's only tested
 - Reading scenarios, including that remarks are refused.
@@ -188,6 +204,8 @@ Of a whole run, from the scenario as it was parsed (src/simulation.stet and src/
 - That the simulation delivers every message, that each read, write and sale runs once, that it sends a
   request or a cancellation just when the client's rules say so, and when clients retry and give up.
 - That an archive refuses to reserve a number that its own copy has reached.
+- The exact size of a quorum, and how many of those that vouch may report a newer revision or hold the
+  number for another sale. The proofs only show that these are safe, and that the honest archives suffice.
 - That a run's time grows in step with its reads, writes and delay lines (test/growth.sh), and with
   its sales while histories are short. It grows with the square of the number of archives, or more if
   they disagree.
