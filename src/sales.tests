@@ -433,3 +433,68 @@ test "a write ignores a reservation, and can supersede a sale" with scenarios {
     expect stdout.contains("  answer      revision 2: Van Aelst > Duarte\n")
   })
 }
+
+// A, B and C agree to both sales, D only to Ann's, and E only to Cho's.
+const double_sale: Str = """
+  archives A B C D E
+  tolerate 1
+  liar A erratic
+  liar B erratic
+  liar C erratic
+  delay 10
+  delay 30 Ann E
+  delay 30 Cho D
+  at 0 Ann writes Harbour = Van Aelst
+  at 200 Ann sells Harbour = Van Aelst > Okafor
+  at 205 Cho sells Harbour = Van Aelst > Duarte
+  at 600 Ben reads Harbour
+  """
+
+test "with too many liars, the second sale to send a number is DECEIVED" with scenarios {
+  stdout = """
+    5 archives, of which 1 may lie. A quorum is 4, and an answer needs 2 supporters.
+    A counts as a liar, but has no lie to tell.
+    B counts as a liar, but has no lie to tell.
+    C counts as a liar, but has no lie to tell.
+    That's more liars than stated, so answers may be wrong.
+
+    Ann writes Harbour (0 to 40 ms)
+      found       no record
+      supporters  A, B, C, D
+      dissenters  none
+      not heard   E
+      wrote       revision 1: Van Aelst
+      confirmed   A, B, C, D
+
+    Ann sells Harbour (200 to 260 ms)
+      sale        Van Aelst > Okafor
+      found       revision 1: Van Aelst
+      supporters  A, B, C, D
+      dissenters  none
+      not heard   E
+      reserved    A, B, C, D
+      wrote       revision 2: Van Aelst > Okafor
+      confirmed   A, B, C, D
+
+    Cho sells Harbour (205 to 265 ms)
+      sale        Van Aelst > Duarte
+      found       revision 1: Van Aelst
+      supporters  A, B, C, E
+      dissenters  none
+      not heard   D
+      DECEIVED    another sale had already sent revision 2
+      reserved    A, B, C, E
+      wrote       revision 2: Van Aelst > Duarte
+      confirmed   A, B, C, E
+
+    Ben reads Harbour (600 to 620 ms)
+      answer      revision 2: Van Aelst > Duarte
+      supporters  A, B, C, D
+      dissenters  none
+      not heard   E
+
+    """
+  with_tool(() => {
+    expect run_command("", input: double_sale) == CommandResult { exit_code: 1, stdout }
+  })
+}
