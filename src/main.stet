@@ -33,6 +33,11 @@ fn main() -> u8 {
     any parser.parse(_) returned given { not simulation.is_within_limit(given) }
   }
 
+  // With any number of liars, a run in which an artwork is sold twice never ends with 0.
+  claim if result == 0 {
+    every simulation.run(_, _) returned finished { simulation.has_no_double_sale(finished) }
+  }
+
   options = cli.read<Options>("archives") catch e { return cli.report(e) }
   input = io.reader_or_stdin(options.file?.path()).read_all() catch e {
     return complain(exit_bad_scenario, "{e}")

@@ -74,6 +74,22 @@ pub spec fn is_within_limit(scenario: Scenario) -> Bool {
   scenario.partners.count(partner => partner.conduct is not none) <= scenario.quorums.max_liars
 }
 
+// No two sales of an artwork have sent the same revision number.
+pub spec fn has_no_double_sale(outcomes: [Outcome]) -> Bool {
+  every at, one in outcomes {
+    every other_at, other in outcomes {
+      if at != other_at
+          and one.errand.task.artwork == other.errand.task.artwork
+          and one.errand.task.goal is :sell(_)
+          and other.errand.task.goal is :sell(_)
+          and one.operation.phase.draft() is some(first)
+          and other.operation.phase.draft() is some(second) {
+        first.revision.stamp.number != second.revision.stamp.number
+      }
+    }
+  }
+}
+
 pub spec fn is_in_scenario(scenario: Scenario, artwork: Str, revision: Revision) -> Bool {
   revision == Revision.blank() or is_made_by(scenario.errands, artwork, revision.history)
 }
