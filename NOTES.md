@@ -44,6 +44,8 @@ With any number of liars:
 13. A remark that I set off with a lone `#` never becomes an archive, a researcher, or part of a title
     or an owner.
 14. No client tries more than 1000 times to read, to reserve or to store.
+15. A run in which two sales of an artwork send the same number never exits with 0. With no more liars
+    than stated, nobody is DECEIVED.
 
 ## Other rules that a user would notice
 - A `writes` line gives a whole history. Of two writes that overlap, one supersedes the other, and
@@ -65,6 +67,8 @@ With any number of liars:
 - If a `writes` line superseded a sale under the same number, the archives still hold that number for the
   sale, which a slower one may yet build on. So a repeat of that line's last two owners writes nothing.
 - The vote that's shown for a repeated sale, and that DECEIVED judges, is the one that first settled.
+- Of two sales that send one number, the one that sends later is DECEIVED, even if it began first, or
+  either is only shown as "sent". One that was already DECEIVED still counts as having sent its number.
 - Two entries of one sale that both believe the history from before it are rivals, like any others.
 - An honest archive remembers a cancellation, and refuses a request of that sale that arrives after it.
   Nobody replies to a cancellation, and it's sent once.

@@ -46,6 +46,11 @@ Ann's is written, and Cho's ends with "nothing, as too few archives reserved rev
 Two rival sales may both give up. A sale also writes nothing if no owner is on record, or if the last
 owner isn't its seller. None of these changes the exit code.
 
+With more liars than stated, two sales can both send one number, so that a buyer is lost. The run then
+exits with 1, and the later one to send it gets this row, unless it's already DECEIVED:
+
+      DECEIVED    another sale had already sent revision 2
+
 A sale that's entered again isn't a failure. If the history that it believes already ends with its seller
 and then its buyer, it reserves nothing, makes no new revision, and is shown as written:
 
@@ -176,7 +181,9 @@ A whole run:
   that record. It replaces that archive's earlier reply, unless that one agreed to a sale or vouched for
   what a repeat has found.
 - A client is judged DECEIVED just when it believed what nobody had written by then, or something older
-  than a write that was complete before it began. Nothing that happens later changes that verdict.
+  than a write that was complete before it began, or it's a sale that sent a number which another sale of
+  that artwork had already sent. Nothing that happens later changes that verdict.
+- A run in which two sales of an artwork send the same number never exits with 0.
 - A run uses the scenario's quorums, and only the scenario's liars lie. When it ends, there are as many
   outcomes as reads, writes and sales, and no client is still waiting.
 - The program doesn't panic, whatever its input, unless the simulated clock or a count of messages or
@@ -192,8 +199,8 @@ A whole run:
   or a repeat isn't blocked is proved for each step, and only tested from start to end.
 - Nothing promises success while another write or sale of the artwork is on its way. A lie can then make
   the difference between an answer and "cannot tell", or between "wrote" and "nothing".
-- DECEIVED only judges what a client believed. With too many liars, two sales can both be shown as written
-  under one number, and one of them lost, with no DECEIVED and the exit code 0.
+- DECEIVED only judges what a client believed, and the number that a sale sent. A `writes` line or a repeat
+  that shares a sale's number isn't a double sale.
 - "Complete before it began" is proved in the order of the cluster's steps. That this agrees with the
   printed times is only tested. Within one millisecond, a read begins before a write completes.
 - The proofs end at each client's outcome, and say nothing of the text that's read or printed.

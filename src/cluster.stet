@@ -31,10 +31,11 @@ pub type Cluster {
   archives: List<Archive>,  // A liar's is never used.
   next_ticket: Ticket,
 
-  // No node sees these three. They're what the answers are judged against.
-  last_completed: Map<Text, Completed>,  // The newest completed write of each artwork.
-  preceding: List<Completed?>,           // What that was when each operation began.
-  forged: List<Bool>,                    // Whether each one believed what nobody had yet written.
+  // No node sees these four. They're what the answers are judged against.
+  last_completed: Map<Text, Completed>,    // The newest completed write of each artwork.
+  preceding: List<Completed?>,             // What that was when each operation began.
+  forged: List<Bool>,                      // Whether each one believed what nobody had yet written.
+  first_sales: Map<(Text, Number), Size>,  // The first sale to send each number for an artwork.
 
   // For each operation, the stamp that each archive had for its artwork when it began.
   floors: ProofOnly<List<List<Stamp>>> = proof_only([]),
@@ -204,10 +205,26 @@ pub type Cluster {
     }
   }
 
-  // Once a client has believed something, nothing that happens later changes the verdict on it.
+  // Every number that a sale has sent is on record, under a sale that did send it.
+  claim every operation in @operations {
+    if number_sold(operation) is some(number) { @first_sales.has((operation.task.artwork, number)) }
+  }
+  claim every sold, id in @first_sales {
+    @operations.get(id) is some(seller)
+      and seller.task.artwork == sold.0
+      and number_sold(seller) == sold.1
+  }
+
+  // Once a client has believed something, nothing that happens later changes the verdict on it,
+  // except that a sale which isn't yet deceived is judged again as it sends its revision.
   claim every method {
     every id, earlier in old @operations {
-      if earlier.phase.believed() is not none { @deception(id) == (old self).deception(id) }
+      if earlier.phase.believed() is not none {
+        @deception(id) == (old self).deception(id)
+          or ((old self).deception(id) is none
+            and number_sold(earlier) is none
+            and @deception(id) is some(:sold_twice(_)))
+      }
     }
   }
 
@@ -333,6 +350,7 @@ pub fn Cluster.new(quorums: Quorums, take lies: List<Bool>, max_rounds: Rounds) 
     last_completed: Map(),
     preceding: [],
     forged: [],
+    first_sales: Map(),
   }
 }
 
@@ -473,6 +491,16 @@ pub fn Cluster.deliver(edit self, ticket: Ticket) -> Action {
       == believes_a_forgery(@operations[sent.operation], old @operations)
   }
 
+  // If it lets a sale that isn't yet deceived send its revision, a double sale is reported just
+  // when another sale of this artwork had already sent that number.
+  spec artwork = (old @operations)[sent.operation].task.artwork
+  claim if (old @operations)[sent.operation].phase is :reserving(_)
+      and (old self).deception(sent.operation) is none
+      and sent_by_sale(self, sent.operation, artwork) is some(sold) {
+    (@deception(sent.operation) is none)
+      == every other: Size { is_no_rival(old self, other, artwork, sold.stamp) }
+  }
+
   reply = @replies.swap_remove(ticket) else panic("no such reply is on its way")
   action = @operations[reply.operation].receive(reply.archive, reply.body)
   operation = @operations[reply.operation]
@@ -485,6 +513,10 @@ pub fn Cluster.deliver(edit self, ticket: Ticket) -> Action {
     }
 
     @forged[reply.operation] = true
+  }
+
+  if number_sold(operation) is some(number) {
+    _ = @first_sales.get_or_insert((operation.task.artwork, number), reply.operation)
   }
 
   if action == :finish and operation.phase is :written(draft) {
@@ -530,10 +562,16 @@ fn keep_newest(edit newest: Map<Text, Completed>, artwork: Str, take completed: 
   newest[artwork] = completed
 }
 
-// What can be wrong with a believed revision, if there are too many liars.
-pub type Deception = never_written | outdated
+// If this is a sale that has sent its revision to be stored, returns that revision's number.
+fn number_sold(operation: Operation) -> Number? {
+  if operation.task.goal is not :sell(_) { return none }
+  operation.phase.draft()?.revision.stamp.number
+}
 
-// Judges what an operation believed against what really happened.
+// What can be wrong with a believed revision, or with a sale's number, if there are too many liars.
+pub type Deception = never_written | outdated | sold_twice(Number)
+
+// Judges what an operation believed, and then what it sold, against what really happened.
 pub fn Cluster.deception(self, operation: Size) -> Deception? {
   require operation < @operations.size
 
@@ -546,13 +584,19 @@ pub fn Cluster.deception(self, operation: Size) -> Deception? {
     }
   }
 
-  // With any number of liars, there's no false alarm. `deliver` claims the same of a forgery.
+  // With any number of liars, there's no false alarm. `deliver` claims the same of a forgery, and
+  // of a double sale.
   spec judged = @operations[operation]
   claim if result == :outdated {
     judged.phase.believed() is some(believed)
       and @preceding[operation] is some(completed)
       and is_complete(@operations, judged.task.artwork, completed.revision)
       and believed.stamp.is_before(completed.revision.stamp)
+  }
+
+  claim if result is some(:sold_twice(doubled)) {
+    sent_by_sale(self, operation, judged.task.artwork) is some(sold)
+      and sold.stamp.number == doubled
   }
 
   believed = try @operations[operation].phase.believed()
@@ -563,7 +607,13 @@ pub fn Cluster.deception(self, operation: Size) -> Deception? {
     return :outdated
   }
 
-  none
+  number = try number_sold(@operations[operation])
+  artwork = @operations[operation].task.artwork
+  first = @first_sales[(artwork, number)]
+  if first == operation { return none }
+  proof if marked(@lies) <= @quorums.max_liars { never_sold_twice(self, artwork, first, operation) }
+
+  :sold_twice(number)
 }
 
 // Whether a client sent this very revision to be stored for this artwork, or it's the blank record.

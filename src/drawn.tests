@@ -118,6 +118,17 @@ pub fn with_repeats(take given: Scenario, seed: Int) -> Scenario {
   scenario
 }
 
+// Double sales are rare in the others. Here, most archives are liars who report the truth, but
+// agree to every reservation.
+pub fn oversold(seed: Int) -> Scenario {
+  var scenario = with_repeats(busy(seed, :each_its_own), seed), rng = random.stream(seed, 4)
+  for edit partner in scenario.partners {
+    if rng.chance(0.9) { partner.conduct = Conduct {} }
+  }
+
+  scenario
+}
+
 pub type Dealing = no_sales | sales | repeats
 
 pub fn with_dealing(take scenario: Scenario, seed: Int, dealing: Dealing) -> Scenario {

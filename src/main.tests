@@ -327,6 +327,8 @@ fn expect_shown(block: Str, names: [Text], account: Account) {
     expect alarms == ["nobody had written that revision"]
   } else if account.missed_a_write() {
     expect alarms == ["a newer write had already completed"]
+  } else if account.doubled_number is some(number) {
+    expect alarms == ["another sale had already sent revision {number}"]
   } else {
     expect alarms.is_empty()
   }
@@ -415,7 +417,11 @@ test "what's printed is what the archives sent, and only a deception gives the e
   var given = drawn.busy(seed, each(Lying.all), has_too_many)
   given = drawn.with_dealing(given, seed, each(Dealing.all))
   accounts = model.replay(given, simulation.watch(given, seed))
-  is_deceived = accounts.any(account => account.believed_a_forgery or account.missed_a_write())
+  is_deceived = accounts.any(
+    account => account.believed_a_forgery
+      or account.missed_a_write()
+      or account.doubled_number is not none
+  )
   names = given.partners.map(partner => partner.name)
   with_tool(() => {
     ran = run_command("--seed={seed}", input: drawn.as_text(given))

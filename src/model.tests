@@ -34,6 +34,7 @@ pub data Account {
   refusers: List<Size> = [],
   canceled_at: List<Size> = [],
   sent: Revision? = none,
+  doubled_number: Int? = none,  // It's a sale, and sent this number after another sale had.
   confirmers: List<Size> = [],
   is_complete: Bool = false,
   is_finished: Bool = false,
@@ -60,10 +61,14 @@ pub fn replay(scenario: Scenario, sightings: [Sighting]) -> List<Account> {
         })
       }
       :arrived(arrival) => {
+        had_sent = accounts[arrival.operation].sent is not none
         edit account = accounts[arrival.operation]
         edit sent_so_far = sent.get_or_insert(account.errand.task.artwork, Set())
         account.hear(scenario, arrival, sent_so_far)
         if account.sent is some(revision) { _ = sent_so_far.add(revision) }
+        if not had_sent {
+          accounts[arrival.operation].doubled_number = shared_number(accounts, arrival.operation)
+        }
       }
       // With no delay, the reply to a repeated request arrives in the same millisecond, but after
       // it.
@@ -74,6 +79,18 @@ pub fn replay(scenario: Scenario, sightings: [Sighting]) -> List<Account> {
 
   for edit account in accounts { account.wait_until(scenario, Int.max_value()) }
   accounts
+}
+
+// The number that this sale has sent, if another sale of its artwork has sent it too.
+fn shared_number(accounts: [Account], id: Size) -> Int? {
+  task = accounts[id].errand.task
+  number = (try accounts[id].sent).stamp.number
+  sellers = accounts.count(
+    other => other.errand.task.goal is :sell(_)
+      and other.errand.task.artwork == task.artwork
+      and other.sent?.stamp.number == number
+  )
+  if task.goal is :sell(_) and sellers > 1 { number } else { none }
 }
 
 fn patience(scenario: Scenario) -> Int { Int(scenario.timeout) * Int(scenario.max_rounds) }

@@ -79,9 +79,10 @@ table verb(goal: Goal) -> Str {
   :sell(_)  => "sells"
 }
 
-table explain(deception: Deception) -> Str {
-  :never_written => "nobody had written that revision"
-  :outdated      => "a newer write had already completed"
+table explain(deception: Deception) -> Text {
+  :never_written      => "nobody had written that revision"
+  :outdated           => "a newer write had already completed"
+  :sold_twice(number) => "another sale had already sent revision {number}"
 }
 
 // Every archive is named once. Those that said the same thing share a row.

@@ -498,3 +498,70 @@ test "with too many liars, the second sale to send a number is DECEIVED" with sc
     expect run_command("", input: double_sale) == CommandResult { exit_code: 1, stdout }
   })
 }
+
+// Each DECEIVED row and each sent revision after the first write, with its researcher.
+fn verdicts(input: Str) -> List<Text> {
+  var shown = List<Text>()
+  for block in run_command("", input: input).stdout.split_text("\n\n")[2..] {
+    for line in block.lines() {
+      words = line.words().list()
+      if words[0] is "DECEIVED" | "wrote" | "sent" {
+        shown.push("{block.cut(' ').0} {words.join(" ")}")
+      }
+    }
+  }
+
+  shown
+}
+
+test "the sale that sends later is DECEIVED, even if it began first, and so is a third"
+    with scenarios {
+  slow = "delay 15 Dev\ndelay 40 Dev D\nat 199 Dev sells Harbour = Van Aelst > Moreau"
+  with_tool(() => {
+    expect verdicts("{double_sale}\nliar E erratic\n{slow}") == [
+      "Dev DECEIVED another sale had already sent revision 2",
+      "Dev wrote revision 2: Van Aelst > Moreau",
+      "Ann wrote revision 2: Van Aelst > Okafor",
+      "Cho DECEIVED another sale had already sent revision 2",
+      "Cho wrote revision 2: Van Aelst > Duarte",
+    ]
+  })
+}
+
+// Dev begins before any sale is complete, and sends last. Cho begins after Ann's is.
+test "a sale that's already DECEIVED keeps just the row it has" with scenarios {
+  input = """
+    archives A
+    tolerate 0
+    liar A stale
+    delay 10
+    delay 90 Dev
+    at 0 Ann writes Harbour = Van Aelst
+    at 90 Dev sells Harbour = Van Aelst > Moreau
+    at 100 Ann sells Harbour = Van Aelst > Okafor
+    at 200 Cho sells Harbour = Van Aelst > Duarte
+    """
+  with_tool(() => {
+    // If Ann's is a `writes` line, then it's Cho's sale that Dev's doubles.
+    expect verdicts(input.replace("Ann sells", each("Ann sells", "Ann writes"))) == [
+      "Dev DECEIVED another sale had already sent revision 2",
+      "Dev wrote revision 2: Van Aelst > Moreau",
+      "Ann wrote revision 2: Van Aelst > Okafor",
+      "Cho DECEIVED a newer write had already completed",
+      "Cho wrote revision 2: Van Aelst > Duarte",
+    ]
+  })
+}
+
+test "a write or a repeat that shares a sale's number isn't a double sale" with scenarios {
+  (line, other) = each(
+    ("200 Ann sells", "215 Ann writes"),
+    ("205 Cho sells", "225 Cho writes"),
+    ("205 Cho sells Harbour = Van Aelst > Duarte", "400 Cho sells Harbour = Van Aelst > Okafor"),
+  )
+  with_tool(() => {
+    ran = run_command("", input: double_sale.replace(line, other))
+    expect ran.stdout.count("  wrote       revision 2: ") == 2
+    expect ran.exit_code == 0
+  })
+}

@@ -57,6 +57,9 @@ pub fn run(scenario: Scenario, seed: Int) -> List<Outcome> {
     }
   }
 
+  // With any number of liars, if an artwork is sold twice then someone is judged to be deceived.
+  claim has_no_double_sale(result) or any outcome in result { outcome.deception is not none }
+
   var simulation = Simulation(scenario, seed)
   while simulation.agenda.pop(comes_first) is some(entry) {
     invariant simulation.scenario == scenario
@@ -326,6 +329,8 @@ fn Simulation.outcomes(self) -> List<Outcome> {
       is_in_scenario(@scenario, outcome.errand.task.artwork, believed)
     }
   }
+
+  claim has_no_double_sale(result) or any outcome in result { outcome.deception is not none }
 
   prove if is_within_limit(@scenario) {
     outvoting.marked(@cluster.lies) <= @cluster.quorums.max_liars

@@ -497,6 +497,14 @@ test "a link's messages take every time that its last line allows, and no other"
 test "with any number of liars, each client acts and is judged as the model says" (seed: Int) {
   var scenario = drawn.busy(seed, each(Lying.all), too_many: each(false, true))
   scenario = drawn.with_dealing(scenario, seed, each(Dealing.all))
+  expect_as_modeled(scenario, seed)
+}
+
+test "double sales are judged as the model says" (seed: Int) {
+  expect_as_modeled(drawn.oversold(seed), seed)
+}
+
+fn expect_as_modeled(scenario: Scenario, seed: Int) {
   accounts = model.replay(scenario, watch(scenario, seed))
   outcomes = run(scenario, seed)
   expect outcomes.map(outcome => outcome.errand) == scenario.errands
@@ -518,16 +526,18 @@ test "with any number of liars, each client acts and is judged as the model says
         :never_written
       } else if account.missed_a_write() {
         :outdated
+      } else if account.doubled_number is some(number) {
+        :sold_twice(number)
       } else {
         none
       }
   }
 }
 
-test "too many liars do deceive in both ways, but not in every run" {
+test "too many liars do pass off forged and outdated revisions, but not in every run" {
   lying = each(Lying.all)
   runs = List.filled_by(40, seed => run(drawn.busy(seed, lying, too_many: true), seed))
-  for deception in Deception.all {
+  for deception in [Deception.never_written, :outdated] {
     expect runs.any(outcomes => outcomes.any(outcome => outcome.deception == deception))
   }
 
@@ -535,4 +545,23 @@ test "too many liars do deceive in both ways, but not in every run" {
     outcomes => outcomes.all(outcome => outcome.deception is none)
       and outcomes.any(outcome => outcome.operation.phase is :written(_))
   )
+}
+
+test "the oversold scenarios do have double sales, and either sale may be the deceived one" {
+  var began_first = Set<Bool>()
+  for seed in 0..40 {
+    outcomes = run(drawn.oversold(seed), seed)
+    for id, outcome in outcomes {
+      some(:sold_twice(number)) = outcome.deception else continue
+      _ = began_first.add(
+        not outcomes[..id].any(
+          other => is_sale(other)
+            and other.errand.task.artwork == outcome.errand.task.artwork
+            and other.operation.phase.draft()?.revision.stamp.number == number
+        )
+      )
+    }
+  }
+
+  expect began_first == Set.of([false, true])
 }
