@@ -1,0 +1,73 @@
+// Whole runs of the command on text that was pasted from elsewhere.
+import server/scenarios { CommandResult, run_command }
+import ./main { with_tool }
+import ./sales { expect_printed }
+
+const first_write =
+  "archives A B C D E\ntolerate 1\ndelay 10\nat 0 Ann writes Harbour = Van Aelst\n"
+
+const sale = "at 200 Ann sells Harbour = Van Aelst > Okafor"
+
+fn expect_refused(input: Str, complaint: Str) {
+  with_tool(() => {
+    expect run_command("", input: input)
+      == CommandResult { exit_code: 2, stderr: "archives: {complaint}\n" }
+  })
+}
+
+test "names are the same whatever their spaces and accents, and are printed composed"
+    with scenarios {
+  input = """
+    \u{feff}archives A B C D\u{a0}E\r
+    tolerate 1\r
+    # pasted from a catalogue\r
+    delay 10\r
+    at 0 Ann writes Cafe\u{301} → Harbour = Jones, 1930- > Van\u{202f}Aelst\r
+    at 200 Ann sells Caf\u{e9} → Harbour = Van Aelst > Okafor\u{a0}\r
+    at 400 Cho sells Caf\u{e9} → Harbour = Okafor > Ali\u{200c}zadeh\r
+    at 600 Ben reads Caf\u{e9}\u{a0} →\u{3000}Harbour\u{a0}\r
+
+    """
+  expect_printed(input, """
+    5 archives, of which 1 may lie. A quorum is 4, and an answer needs 2 supporters.
+
+    Ann writes Caf\u{e9} → Harbour (0 to 40 ms)
+      found       no record
+      supporters  A, B, C, D
+      dissenters  none
+      not heard   E
+      wrote       revision 1: Jones, 1930- > Van Aelst
+      confirmed   A, B, C, D
+
+    Ann sells Caf\u{e9} → Harbour (200 to 260 ms)
+      sale        Van Aelst > Okafor
+      found       revision 1: Jones, 1930- > Van Aelst
+      supporters  A, B, C, D
+      dissenters  none
+      not heard   E
+      reserved    A, B, C, D
+      wrote       revision 2: Jones, 1930- > Van Aelst > Okafor
+      confirmed   A, B, C, D
+
+    Cho sells Caf\u{e9} → Harbour (400 to 460 ms)
+      sale        Okafor > Ali\u{200c}zadeh
+      found       revision 2: Jones, 1930- > Van Aelst > Okafor
+      supporters  A, B, C, D
+      dissenters  none
+      not heard   E
+      reserved    A, B, C, D
+      wrote       revision 3: Jones, 1930- > Van Aelst > Okafor > Ali\u{200c}zadeh
+      confirmed   A, B, C, D
+
+    Ben reads Caf\u{e9} → Harbour (600 to 620 ms)
+      answer      revision 3: Jones, 1930- > Van Aelst > Okafor > Ali\u{200c}zadeh
+      supporters  A, B, C, D
+      dissenters  none
+      not heard   E
+
+    """)
+}
+
+test "a buyer with a zero-width space is refused" with scenarios {
+  expect_refused("{first_write}{sale}\u{200b}\n", "line 5: the line has an invisible character")
+}
