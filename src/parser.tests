@@ -1,3 +1,5 @@
+import random { Rng }
+
 const header = "archives A B C D E\ntolerate 1\n"
 
 fn complaint(text: Str) -> Text {
@@ -195,4 +197,71 @@ test "a # in a longer word is kept, unless it begins the name of an archive" {
   names = each("{word} B", "A {word} C", "A {word}", "A\u{a0}{word}")
   expect complaint("archives {names}\ntolerate 0")
     == if word.starts_with("#") { "1: a comment needs a line of its own" } else { "none" }
+}
+
+// What a name may be made of, in both of its encodings. The last three have a separator in one.
+table Spelling | composed: Str      | decomposed: Str {
+  word         | "Dusk"             | "Dusk"
+  space        | " "                | " "
+  hash         | "#"                | "#"
+  joiners      | "\u{200c}\u{200d}" | "\u{200c}\u{200d}"
+  ligature     | "\u{fb01}"         | "\u{fb01}"
+  acute        | "\u{e9}"           | "e\u{301}"
+  two_accents  | "\u{1ec7}"         | "e\u{302}\u{323}"
+  hangul       | "\u{ae40}"         | "\u{1100}\u{1175}\u{11b7}"
+  not_equal    | "\u{2260}"         | "=\u{338}"
+  not_greater  | "\u{226f}"         | ">\u{338}"
+  not_an_arrow | "\u{219b}"         | "\u{2192}\u{338}"
+}
+
+// The tab, and all of Unicode's space separators.
+const spaces: List<Char> = [
+  '\t', ' ', '\u{a0}', '\u{1680}', '\u{2000}', '\u{2001}', '\u{2002}', '\u{2003}', '\u{2004}',
+  '\u{2005}', '\u{2006}', '\u{2007}', '\u{2008}', '\u{2009}', '\u{200a}', '\u{202f}', '\u{205f}',
+  '\u{3000}',
+]
+
+fn with_any_spaces(text: Str, edit rng: Rng) -> Text {
+  text.chars.map(c => "{if c == ' ' { spaces[rng.below(spaces.size)] } else { c }}").join("")
+}
+
+fn with_insertion(at: Size, place: Size, inserted: Str) -> Text {
+  with_line(at, "{instructions[at][..place]}{inserted}{instructions[at][place..]}")
+}
+
+fn expect_read_alike(one: Str, other: Str) {
+  expect complaint(one) == complaint(other)
+  if complaint(one) == "none" { expect parse(one) == parse(other) }
+}
+
+test "neither the kind of space nor the encoding of accents changes how a scenario is read" (
+  name: List<Spelling>,
+  seed: Int,
+) {
+  var rng = random.new(seed)
+  for at, instruction in instructions {
+    for place in [0, rng.below(instruction.size), instruction.size] {
+      typed = with_insertion(at, place, name.map(piece => piece.composed).join(""))
+      pasted = with_insertion(at, place, name.map(piece => piece.decomposed).join(""))
+      expect_read_alike(with_any_spaces("{pasted}\n \n # end", edit rng), typed)
+    }
+  }
+}
+
+test "a title is kept composed, and is otherwise left as it's spelled" {
+  piece = each(Spelling.all)
+  expect task_of("at 0 Ben reads A{piece.decomposed}Z")?.artwork == "A{piece.composed}Z"
+}
+
+test "an invisible character is refused anywhere in an instruction, but not in a comment" {
+  invisible = each("\u{200b}", "\u{2060}", "\u{feff}")
+  for at, instruction in instructions {
+    for place in 0..=instruction.size {
+      is_byte_order_mark = invisible == "\u{feff}" and at == 0 and place == 0
+      expect complaint(with_insertion(at, place, invisible))
+        == if is_byte_order_mark { "none" } else { "{at + 1}: the line has an invisible character" }
+    }
+
+    expect parse(with_insertion(at, 0, "#{invisible} sold\n")) == parse(instructions.join("\n"))
+  }
 }
