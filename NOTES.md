@@ -46,6 +46,8 @@ With any number of liars:
 14. No client tries more than 1000 times to read, to reserve or to store.
 15. A run in which two sales of an artwork send the same number never exits with 0. With no more liars
     than stated, nobody is DECEIVED.
+16. Changing the kind of space in a scenario, or how its accents are encoded, never changes the report,
+    unless the scenario is refused.
 
 ## Other rules that a user would notice
 - A `writes` line gives a whole history. Of two writes that overlap, one supersedes the other, and
@@ -83,8 +85,9 @@ With any number of liars:
 - A late reply to an earlier round still counts, and each archive's last reply to arrive is its vote.
 - Lost output gives the exit code 3 even if a client was deceived.
 - A researcher's reads, writes and sales are independent, and may overlap each other.
-- Names and titles are compared exactly, except that a run of spaces counts as one. A title can't
-  contain `=`, and a written owner, a seller or a buyer can't contain `=` or `>`.
+- A space is a tab or one of Unicode's space separators. A comment may have invisible characters after
+  its `#`.
+- A title can't contain `=`, and a written owner, a seller or a buyer can't contain `=` or `>`.
 - A `#` is alone if it's set off by any kind of space, even a no-break one. `=` and `>` don't set it
   off, so `Aelst ># 2` has the owner "# 2".
 - Times and counts in a scenario go up to 4,294,967,295, except that `rounds` goes from 1 to 1000.

@@ -100,6 +100,12 @@ instruction is refused if it has `#` alone as a word, and so is an `archives` li
 begins with `#`. "Study #2" and "Nocturne in C# Minor" are fine as titles or owners, and so `#remark`,
 with no space, after a title or an owner is part of it.
 
+Every kind of space, such as a no-break one, counts as a plain one, and so does a run of them. Both
+encodings of an accent are the same text, which is printed composed (NFC). Otherwise, names and titles are
+compared exactly. An instruction is refused if it has a control character, or the invisible U+200B, U+2060
+or U+FEFF. A byte-order mark that begins the scenario is fine. The joiners U+200C and U+200D are part of a
+name, and so are other invisible characters, such as a soft hyphen.
+
 | Line | Meaning |
 |-|-|
 | `archives Amsterdam Basel Chicago Dublin Edinburgh` | The archives. Required. |

@@ -33,8 +33,13 @@ type Parser {
 }
 
 fn Parser.read_line(edit self, number: Int, line: Str) {
-  words = line.words().list()
+  plain = normalize(line)
+  words = plain.words().list()
   if words.is_empty() or words[0].starts_with("#") { return }
+  if line.chars.any(is_invisible) {
+    fail Problem { message: "the line has an invisible character" }
+  }
+
   if has_remark(line) {
     fail Problem { message: "a comment needs a line of its own" }
   }
@@ -67,6 +72,15 @@ fn Parser.read_line(edit self, number: Int, line: Str) {
     else => fail expected(usage(words[0]))
   }
 }
+
+// Composes accents, and makes every kind of space a plain one. This has to come before a line is
+// taken apart, since the other encoding of a sign such as ≠ has a separator in it.
+fn normalize(line: Str) -> Text {
+  unicode.nfc(unicode.split_where(line, c => unicode.category(c) == :space_separator).join(" "))
+}
+
+// The joiners U+200C and U+200D aren't among these, since some scripts spell names with them.
+fn is_invisible(c: Char) -> Bool { c is '\u{200b}' | '\u{2060}' | '\u{feff}' }
 
 // A title or an owner may have a word such as "#2", but an archive's name may not. Any kind of
 // space counts here, since a # beside a no-break space looks just as alone.
