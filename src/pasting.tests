@@ -71,3 +71,11 @@ test "names are the same whatever their spaces and accents, and are printed comp
 test "a buyer with a zero-width space is refused" with scenarios {
   expect_refused("{first_write}{sale}\u{200b}\n", "line 5: the line has an invisible character")
 }
+
+test "a comment doesn't swallow the sale that follows a lone CR or U+2028" with scenarios {
+  line_break = each("\r", "\u{2028}")
+  expect_refused(
+    "{first_write}# the sale of 1921{line_break}{sale}\nat 400 Ben reads Harbour\n",
+    "line 5: the line has a control character",
+  )
+}
