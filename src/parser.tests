@@ -265,3 +265,41 @@ test "an invisible character is refused anywhere in an instruction, but not in a
     expect parse(with_insertion(at, 0, "#{invisible} sold\n")) == parse(instructions.join("\n"))
   }
 }
+
+// An editor may show any of these as the end of a line.
+table LineBreak       | text: Str  | is_a_gap: Bool {
+  line_feed           | "\n"       | true
+  cr_lf               | "\r\n"     | true
+  carriage_return     | "\r"       | true
+  form_feed           | "\u{c}"    | true
+  vertical_tab        | "\u{b}"    | false
+  next_line           | "\u{85}"   | false
+  line_separator      | "\u{2028}" | false
+  paragraph_separator | "\u{2029}" | false
+}
+
+test "whatever line breaks come before an instruction, it's read by itself or is refused" (
+  first: LineBreak,
+  more: List<(Gap?, LineBreak)>,
+) {
+  breaks = first.text + more.map(((gap, next)) => "{gap?.text else ""}{next.text}").join("")
+  for at in 0..instructions.size {
+    for comment in ["", "\n#", "\n# sold in 1921"] {
+      before = instructions[..at].join("\n") + comment
+      text = "{before}{breaks}{instructions[at..].join("\n")}"
+      if not before.is_empty() and not breaks.has('\n') {
+        expect complaint(text) == "{before.count("\n") + 1}: the line has a control character"
+      } else if complaint(text) == "none" {
+        expect parse(text) == parse(instructions.join("\n"))
+      }
+    }
+  }
+}
+
+test "any line break may end a comment, but only LF, CR or FF may begin or end an instruction" {
+  line_break = each(LineBreak.all)
+  padded = "{line_break.text}{each("", " ", "\u{a0}")}"
+  expect complaint_about_line("# sold{padded}") == "none"
+  expect complaint_about_line(each("rounds 2{padded}", "{padded}rounds 2", padded))
+    == if line_break.is_a_gap { "none" } else { "3: the line has a control character" }
+}
