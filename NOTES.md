@@ -48,6 +48,8 @@ With any number of liars:
     than stated, nobody is DECEIVED.
 16. Changing the kind of space in a scenario, or how its accents are encoded, never changes the report,
     unless the scenario is refused.
+17. An instruction is never silently skipped, or joined to another, because of the kind of line break
+    before it.
 
 ## Other rules that a user would notice
 - A `writes` line gives a whole history. Of two writes that overlap, one supersedes the other, and

@@ -95,6 +95,9 @@ Tolerating *f* liars takes *n* ≥ 4*f* + 1 archives. A quorum is (*n* + 2*f* + 
 A scenario has one instruction on each line, and `archives` comes first. Times are in milliseconds. An
 archive's or a researcher's name is one word.
 
+A line ends with LF or CR LF. Any line, even a comment, is refused if it has text on both sides of a CR,
+VT, FF, U+0085, U+2028 or U+2029.
+
 A line whose first word begins with `#` is a comment, and a comment needs a line of its own. An
 instruction is refused if it has `#` alone as a word, and so is an `archives` line with any word that
 begins with `#`. "Study #2" and "Nocturne in C# Minor" are fine as titles or owners, and so `#remark`,

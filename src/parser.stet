@@ -33,6 +33,9 @@ type Parser {
 }
 
 fn Parser.read_line(edit self, number: Int, line: Str) {
+  // Comments are checked too, since what follows the break may be an instruction.
+  if unicode.trim(line).chars.any(is_line_break) { fail control_character() }
+
   plain = normalize(line)
   words = plain.words().list()
   if words.is_empty() or words[0].starts_with("#") { return }
@@ -44,9 +47,7 @@ fn Parser.read_line(edit self, number: Int, line: Str) {
     fail Problem { message: "a comment needs a line of its own" }
   }
 
-  if words.any(word => word.chars.any(c => c.is_unsafe_to_print())) {
-    fail Problem { message: "the line has a control character" }
-  }
+  if words.any(word => word.chars.any(c => c.is_unsafe_to_print())) { fail control_character() }
 
   if words[0] == "archives" { return @read_archives(words[1..]) }
   if @partners.is_empty() { fail expected("archives NAME...") }
@@ -71,6 +72,11 @@ fn Parser.read_line(edit self, number: Int, line: Str) {
     }
     else => fail expected(usage(words[0]))
   }
+}
+
+// An editor may begin a new line at any of these, though only LF ends one here.
+fn is_line_break(c: Char) -> Bool {
+  c is '\r' | '\u{b}' | '\u{c}' | '\u{85}' | '\u{2028}' | '\u{2029}'
 }
 
 // Composes accents, and makes every kind of space a plain one. This has to come before a line is
@@ -230,3 +236,5 @@ fn set_once<T>(edit setting: T?, take value: T, keyword: Str) {
 fn expected(form: Str) -> Problem { Problem { message: "expected {form}" } }
 
 fn given_twice(word: Str) -> Problem { Problem { message: "{word} is given twice" } }
+
+fn control_character() -> Problem { Problem { message: "the line has a control character" } }

@@ -97,6 +97,7 @@ test complaint_about_line {
   "at 0 Ann writes = Moreau"       => "3: the artwork has no title"
   "at 0 Ann writes Dusk = Aelst >" => "3: an owner has no name"
   "at 0 Ann reads \u{1b}[2J"       => "3: the line has a control character"
+  "rounds 2 #\t\r timeout 9"       => "3: the line has a control character"
 }
 
 fn complaint_about_sale(rest: Str) -> Text { complaint_about_line("at 0 Ann sells {rest}") }
@@ -175,7 +176,8 @@ test "a remark is refused anywhere in an instruction, and changes nothing on a l
   after: Gap,
   said: Text,
 ) {
-  remark = "#{after.text}{said.replace("\n", " ")}"
+  var remark = "#{after.text}{said}"
+  for line_break in LineBreak.all { remark = remark.replace(line_break.text, " ") }
   for at, instruction in instructions {
     words = instruction.words().list()
     for place in 1..=words.size {
