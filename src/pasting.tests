@@ -79,3 +79,10 @@ test "a comment doesn't swallow the sale that follows a lone CR or U+2028" with 
     "line 5: the line has a control character",
   )
 }
+
+test "a remark after ## doesn't become part of a buyer" with scenarios {
+  expect_refused(
+    "{first_write}{sale} ## sold in 1921\n",
+    "line 5: a comment needs a line of its own",
+  )
+}
