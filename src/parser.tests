@@ -171,12 +171,15 @@ table Gap     | text: Str {
   ideographic | "\u{3000}"
 }
 
+type SignCount = Int where 1 <= it <= 80
+
 test "a remark is refused anywhere in an instruction, and changes nothing on a line of its own" (
   before: Gap,
+  signs: SignCount,
   after: Gap,
   said: Text,
 ) {
-  var remark = "#{after.text}{said}"
+  var remark = "{"#".repeat(signs)}{after.text}{said}"
   for line_break in LineBreak.all { remark = remark.replace(line_break.text, " ") }
   for at, instruction in instructions {
     words = instruction.words().list()
