@@ -41,8 +41,8 @@ With any number of liars:
     lying. Otherwise I'm told that the client cannot tell.
 11. I'm only told that my write is complete after a quorum has confirmed it.
 12. The supporters and dissenters that I'm shown are what the archives really told my client.
-13. A remark that I set off with a lone `#` never becomes an archive, a researcher, or part of a title
-    or an owner.
+13. A remark that I set off with a word made only of `#` signs never becomes an archive, a researcher, or
+    part of a title or an owner.
 14. No client tries more than 1000 times to read, to reserve or to store.
 15. A run in which two sales of an artwork send the same number never exits with 0. With no more liars
     than stated, nobody is DECEIVED.

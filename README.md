@@ -99,8 +99,8 @@ A line ends with LF or CR LF. Any line, even a comment, is refused if it has tex
 VT, FF, U+0085, U+2028 or U+2029.
 
 A line whose first word begins with `#` is a comment, and a comment needs a line of its own. An
-instruction is refused if it has `#` alone as a word, and so is an `archives` line with any word that
-begins with `#`. "Study #2" and "Nocturne in C# Minor" are fine as titles or owners, and so `#remark`,
+instruction is refused if it has a word made only of `#` signs, and so is an `archives` line with any word
+that begins with `#`. "Study #2" and "Nocturne in C# Minor" are fine as titles or owners, and so `#remark`,
 with no space, after a title or an owner is part of it.
 
 Every kind of space, such as a no-break one, counts as a plain one, and so does a run of them. Both

@@ -93,7 +93,8 @@ fn is_invisible(c: Char) -> Bool { c is '\u{200b}' | '\u{2060}' | '\u{feff}' }
 fn has_remark(instruction: Str) -> Bool {
   if not instruction.has('#') { return false }
   words = unicode.words(instruction)
-  words.has("#") or (words.first() == "archives" and words.any(word => word.starts_with("#")))
+  words.any(word => word.bytes.all(byte => byte == '#'))
+    or (words.first() == "archives" and words.any(word => word.starts_with("#")))
 }
 
 table usage(keyword: Str) -> Str {

@@ -192,8 +192,8 @@ test "a remark is refused anywhere in an instruction, and changes nothing on a l
   }
 }
 
-test "a # in a longer word is kept, unless it begins the name of an archive" {
-  word = each("#2", "#remark", "##", "C#", "a#b")
+test "a # in a word with other characters is kept, unless it begins the name of an archive" {
+  word = each("#2", "#remark", "##2", "C#", "a#b")
   scenario = parse("{header}liar A forges {word}\nat 0 {word} writes Dusk {word} = Aelst {word}")
   expect scenario.partners[0].conduct == Conduct { forged_owner: word }
   expect scenario.errands[0].researcher == word
