@@ -86,3 +86,10 @@ test "a remark after ## doesn't become part of a buyer" with scenarios {
     "line 5: a comment needs a line of its own",
   )
 }
+
+test "an arrow between owners is refused" with scenarios {
+  expect_refused(
+    "archives A B C D E\ntolerate 1\nat 0 Ann writes Harbour = Van Aelst {each("->", "→")} Okafor\n",
+    "line 3: owners are separated by >, not by an arrow",
+  )
+}
