@@ -308,3 +308,38 @@ test "any line break may end a comment, but only LF, CR or FF may begin or end a
   expect complaint_about_line(each("rounds 2{padded}", "{padded}rounds 2", padded))
     == if line_break.is_a_gap { "none" } else { "3: the line has a control character" }
 }
+
+// Owners who have a part of an arrow in their names, or some other arrow.
+table Owner    | text: Str {
+  plain        | "Van Aelst"
+  living       | "Jones, 1930- "
+  hyphenated   | "-Smith-Okafor"
+  other_arrows | "Moreau ⇒ ← ⟶ Duarte"
+}
+
+table Separator | text: Str {
+  sign          | ">"
+  typed_arrow   | "->"
+  arrow         | "→"
+}
+
+test "owners are read as they're meant, or refused if an arrow parts them, whatever the title has" (
+  first: Owner,
+  later: List<(Gap?, Separator, Gap?, Owner)>,
+  in_title: Separator,
+) {
+  title = "Dawn {in_title.text} Dusk"
+  var listed: Text = first.text, meant: List<Text> = [first.text.trim()]
+  for (before, separator, after, owner) in later {
+    listed += "{before?.text else ""}{separator.text}{after?.text else ""}{owner.text}"
+    meant.push(owner.text.trim())
+  }
+
+  if later.all(step => step.1 == :sign) {
+    expect task_of("at 0 Ann writes {title} = {listed}")
+      == Task { artwork: title, goal: :write(meant) }
+  } else {
+    expect complaint_about_line("at 0 Ann {each("writes", "sells")} {title} = {listed}")
+      == "3: owners are separated by >, not by an arrow"
+  }
+}
