@@ -109,6 +109,10 @@ compared exactly. An instruction is refused if it has a control character, or th
 or U+FEFF. A byte-order mark that begins the scenario is fine. The joiners U+200C and U+200D are part of a
 name, and so are other invisible characters, such as a soft hyphen.
 
+Owners are separated by `>`. After the `=`, the arrows `->` and `→` are refused, though a title may have
+them, and `Jones, 1930- > Okafor` is fine. **Other arrows stay text,** so `Van Aelst ⇒ Okafor` is one owner,
+and `Van Aelst –> Okafor`, with an en dash, records "Van Aelst –".
+
 | Line | Meaning |
 |-|-|
 | `archives Amsterdam Basel Chicago Dublin Edinburgh` | The archives. Required. |

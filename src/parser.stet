@@ -158,7 +158,7 @@ fn read_task(verb: Str, rest: Str) -> Task {
   (title, owners) = rest.cut('=')
   names: List<Text> = match (verb, owners) {
     ("reads", none) => []
-    ("writes" | "sells", some(listed)) => listed.split('>').map(owner => "{owner.trim()}")
+    ("writes" | "sells", some(listed)) => read_owners(listed)
     else => fail expected(usage("at"))
   }
 
@@ -171,6 +171,14 @@ fn read_task(verb: Str, rest: Str) -> Task {
   }
 
   Task { artwork: title.trim(), goal }
+}
+
+fn read_owners(listed: Str) -> List<Text> {
+  if listed.contains("->") or listed.contains("→") {
+    fail Problem { message: "owners are separated by >, not by an arrow" }
+  }
+
+  listed.split('>').map(owner => "{owner.trim()}")
 }
 
 fn read_sale(owners: [Text]) -> Sale {
