@@ -93,3 +93,17 @@ test "an arrow between owners is refused" with scenarios {
     "line 3: owners are separated by >, not by an arrow",
   )
 }
+
+test "archives that are listed with commas are refused" with scenarios {
+  expect_refused(
+    "archives Amsterdam, Basel, New York, Dublin\ntolerate 1\nat 0 Ann reads Harbour\n",
+    "line 1: an archive's name is one word, with no comma",
+  )
+}
+
+test "a forged owner who would print as two is refused" with scenarios {
+  expect_refused(
+    "archives A B C D E\ntolerate 1\nliar B forges Ripley > Duarte\nat 0 Ann reads Harbour\n",
+    "line 3: a forged owner can't contain >, = or →",
+  )
+}
