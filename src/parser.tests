@@ -116,12 +116,15 @@ test complaint_about_sale {
   "E=mc2 = Aelst > Moreau"         => "3: a title or an owner can't contain ="
 }
 
-// What a title may be made of, with everything that means something elsewhere in a line.
+// What a title or a name may be made of, with everything that means something elsewhere.
 table Piece | text: Str {
   word      | "Dusk"
   space     | " "
   equals    | "="
-  arrow     | ">"
+  greater   | ">"
+  hyphen    | "-"
+  arrow     | "→"
+  comma     | ","
   hash      | "#"
   verb      | "writes"
 }
@@ -341,5 +344,30 @@ test "owners are read as they're meant, or refused if an arrow parts them, whate
   } else {
     expect complaint_about_line("at 0 Ann {each("writes", "sells")} {title} = {listed}")
       == "3: owners are separated by >, not by an arrow"
+  }
+}
+
+// The report lists archives with commas.
+test "archives are accepted just when a list of them can be read back" (pieces: List<Piece>) {
+  word = pieces.filter(piece => piece != :space).map(piece => piece.text).join("")
+  var names: List<Text> = ["A", "B", "C"]
+  names[each(0..3)] += word
+  text = "archives {names.join(" ")}\ntolerate 0"
+  if names.join(", ").split(',').map(name => "{name.trim()}") == names {
+    expect parse(text).partners.map(partner => partner.name) == names
+  } else {
+    expect complaint(text) == "1: an archive's name is one word, with no comma"
+  }
+}
+
+test "an owner can be forged just when that same text can be written as one owner" (
+  pieces: List<Piece>,
+) {
+  name = pieces.map(piece => piece.text).join("")
+  forgery = "{header}liar A forges {name}"
+  if task_of("at 0 Ann writes Dusk = {name}")?.goal is some(:write([owner])) {
+    expect parse(forgery).partners[0].conduct == Conduct { forged_owner: owner }
+  } else {
+    expect complaint(forgery).starts_with("3: ")
   }
 }
