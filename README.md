@@ -93,7 +93,8 @@ Tolerating *f* liars takes *n* ≥ 4*f* + 1 archives. A quorum is (*n* + 2*f* + 
 
 ## Scenarios
 A scenario has one instruction on each line, and `archives` comes first. Times are in milliseconds. An
-archive's or a researcher's name is one word.
+archive's or a researcher's name is one word, so `New York` is two archives. A comma on the `archives` line
+is refused.
 
 A line ends with LF or CR LF. Any line, even a comment, is refused if it has text on both sides of a CR,
 VT, FF, U+0085, U+2028 or U+2029.
@@ -111,7 +112,7 @@ name, and so are other invisible characters, such as a soft hyphen.
 
 Owners are separated by `>`. After the `=`, the arrows `->` and `→` are refused, though a title may have
 them, and `Jones, 1930- > Okafor` is fine. **Other arrows stay text,** so `Van Aelst ⇒ Okafor` is one owner,
-and `Van Aelst –> Okafor`, with an en dash, records "Van Aelst –".
+and `Van Aelst –> Okafor`, with an en dash, records "Van Aelst –". A forged owner can't have `>`, `=` or `→`.
 
 | Line | Meaning |
 |-|-|

@@ -110,6 +110,10 @@ table usage(keyword: Str) -> Str {
 fn Parser.read_archives(edit self, names: [Str]) {
   if not @partners.is_empty() { fail given_twice("archives") }
   if names.is_empty() { fail expected("archives NAME...") }
+  if names.any(name => name.has(',')) {
+    fail Problem { message: "an archive's name is one word, with no comma" }
+  }
+
   var seen = Set<Text>()
   for name in names {
     if not seen.add(name) { fail given_twice(name) }
@@ -122,7 +126,8 @@ fn Parser.read_lie(edit self, name: Str, words: [Str]) {
     else fail Problem { message: "there's no archive named {name}" }
   var conduct = @partners[at].conduct else Conduct {}
   match words {
-    ["forges", _, ..] => set_once(edit conduct.forged_owner, words[1..].join(" "), "forges")
+    ["forges", _, ..] =>
+      set_once(edit conduct.forged_owner, read_forged_owner(words[1..]), "forges")
     ["inflates", number] => set_once(
       edit conduct.inflated_number,
       Number(whole_number(number, 0, Int.max_value())),
@@ -136,6 +141,15 @@ fn Parser.read_lie(edit self, name: Str, words: [Str]) {
   }
 
   @partners[at].conduct = conduct
+}
+
+fn read_forged_owner(words: [Str]) -> Text {
+  owner = words.join(" ")
+  if owner.chars.any(c => c is '>' | '=' | '→') {
+    fail Problem { message: "a forged owner can't contain >, = or →" }
+  }
+
+  owner
 }
 
 fn read_delay(range: Str, parties: [Str]) -> DelayRule {
