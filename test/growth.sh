@@ -51,3 +51,11 @@ expect_quick rival_sales 2 "$five"'
 expect_quick repeated_sales 100002 "$five"'
   print "at 0 Ann writes Dusk = Aelst\nat 200 Ann sells Dusk = Aelst > Okafor"
   for (i = 0; i < n; i++) print "at 1000 Cho sells Dusk = Aelst > Okafor"'
+
+expect_quick pasted_titles 100000 "$five"'
+  for (i = 0; i < n; i++) print "at " i " Ben reads Cafe\314\201\302\240" i'
+
+# One letter with a great many accents, which have to be put in order to be composed.
+expect_quick accents 1 "$five"'
+  printf "at 0 Ben reads e"
+  for (i = 0; i < 5 * n; i++) printf "\314\201\314\243"'

@@ -91,3 +91,14 @@ printf 'delay 10\nat 1000 Cho sells Dusk = Aelst > Okafor\n' >> unvouched
 "$PROGRAM" unvouched > out
 [ "$(grep -c '^  read again .* as too few had vouched for it$' out)" = 999 ]
 grep -q '^  wrote       nothing, as too few archives vouched for revision 2$' out
+
+# The only archive agrees to 50,000 rival sales, so all but the first are deceived.
+awk 'BEGIN {
+  print "archives A\ntolerate 0\nliar A erratic\ndelay 10\nat 0 Ann writes Dusk = Aelst"
+  for (i = 0; i < 50000; i++) print "at 200 Ann sells Dusk = Aelst > Buyer" i
+}' > oversold
+
+code=0
+"$PROGRAM" oversold > out || code=$?
+[ "$code" = 1 ]
+[ "$(grep -c '^  DECEIVED    another sale had already sent revision 2$' out)" = 49999 ]
