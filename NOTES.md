@@ -1,14 +1,7 @@
 # Notes
 
 ## Open questions about the spec
-1. **Should a repeated sale be shown as written even if it may yet be lost?** The ticket says so as soon
-   as the sale believes that it's on record. But that revision may have reached only a few archives, or
-   be a `writes` line's that a rival sale is about to supersede, and a later read would then lack the
-   sale. Rule 5 forbids that, so I kept the rule: a repeat is shown as written once a quorum has vouched
-   for the revision (see below). That's usually the replies that it already has.
-2. **For a repeated sale, is "when the sale began" in rule 5 its first entry?** I took it so, since it's
-   the same sale. A `writes` line that overlapped the first entry can still replace both, if a slow
-   sale builds on that line, even though the line was complete when the repeat began.
+None.
 
 ## Rules that must always hold
 A sale counts as a write in these, from when it sends its revision to be stored. One that finds itself on
@@ -27,7 +20,7 @@ With no more liars than the stated number:
    lying or by silence, unless a write is still on its way.
 5. No two sales of an artwork ever send the same revision number. So a sale that I'm told was written
    is in the answer to every read that begins later, unless a `writes` line that wasn't complete when
-   the sale began replaces it.
+   the sale began replaces it. For a repeat, that counts from its first entry.
 6. A sale only ever adds its buyer to a history that was really written and that ends with its seller.
 7. Liars can't block my sale, if the honest archives reply within its rounds and nothing else is on
    its way. Nor can a sale that gave up, once its messages have all arrived, in whatever order.
@@ -39,7 +32,8 @@ With any number of liars:
 
 10. I'm only given an answer after a quorum has replied, and more archives repeat it than could be
     lying. Otherwise I'm told that the client cannot tell.
-11. I'm only told that my write is complete after a quorum has confirmed it.
+11. I'm only told that my write is complete after a quorum has confirmed it. A repeat is only shown as
+    written after a quorum has vouched for the revision that it found.
 12. The supporters and dissenters that I'm shown are what the archives really told my client.
 13. A remark that I set off with a word made only of `#` signs never becomes an archive, a researcher, or
     part of a title or an owner.

@@ -70,6 +70,9 @@ rounds run out, it ends with "nothing, as too few archives vouched for revision 
 when the sale is on record: if the artwork's next sale or write overlaps the repeat, or if a `writes` line
 put it on record and a sale took the same number.
 
+**Nothing tells a resale from a repeat.** A resale that overlaps the buy-back may be shown as already on
+record, and then isn't recorded. A repeat that's read after the buy-back is recorded as a new sale.
+
 **A `writes` line still replaces a whole history, and ignores reservations, so it can supersede a sale.**
 A sale can also supersede a `writes` line that it overlaps. Both are then shown as written.
 
@@ -220,7 +223,8 @@ A whole run:
 - The proofs end at each client's outcome, and say nothing of the text that's read or printed.
 
 ## What's only tested
-- Reading scenarios, including that remarks are refused.
+- Reading scenarios. That includes what's refused, that the kind of space and the encoding of accents make
+  no difference, and that no line break gets an instruction skipped or joined to another.
 - The simulated clock and delays, and the particular lies.
 - That the simulation delivers every message, that each read, write and sale runs once, that it sends a
   request or a cancellation just when the client's rules say so, and when clients retry and give up.
@@ -242,4 +246,4 @@ own lies, and are drawn with and without sales and repeats. Those with no more l
 their times and histories, and if nothing overlaps, compared with a single honest archive. Busy ones,
 with too many liars as well, are also run through the command. A plain model (src/model.tests) is given
 what each archive sent, and has to agree with every printed answer, name, retry and DECEIVED, and with
-the exit code.
+the exit code. It also judges runs in which most archives agree to every sale, so that double sales are common.
