@@ -201,7 +201,7 @@ pub proof fn believed_stamps_agree(
 
   // Each winner's supporters are honest, so they're in both votes.
   has_honest_supporter(quorums, lies, reports, one)
-  has_honest_supporter(quorums, lies, swapped, other)
+  has_honest_supporter(quorums, lies, swapped, other)  // Likewise for the second vote's winner.
 
   // They would veto an older winner.
   if one.stamp.is_before(other.stamp) { supporters_are_newer(swapped, other, reports, one) }

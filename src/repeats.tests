@@ -578,7 +578,7 @@ test "a repeat of the sale that superseded a writes line is shown as written" wi
 }
 
 // Zoe believes Eve's revision, which was the latest at 400 ms, and only reserves at 700 ms. This is
-// the second question in NOTES.md.
+// why rule 5 in NOTES.md counts from the first entry.
 test "a writes line that overlapped the first entry can replace a repeat too" with scenarios {
   lines = """
     {superseded}
