@@ -83,6 +83,8 @@ With any number of liars:
 - A researcher's reads, writes and sales are independent, and may overlap each other.
 - A space is a tab or one of Unicode's space separators. A comment may have invisible characters after
   its `#`.
+- A line with several faults is refused first for a line break within it, then for an invisible
+  character, and then for a remark.
 - A title can't contain `=`, and a written owner, a seller or a buyer can't contain `=` or `>`.
 - A `#` is alone if it's set off by any kind of space, even a no-break one. `=` and `>` don't set it
   off, so `Aelst ># 2` has the owner "# 2".

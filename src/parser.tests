@@ -97,6 +97,7 @@ test complaint_about_line {
   "at 0 Ann writes = Moreau"       => "3: the artwork has no title"
   "at 0 Ann writes Dusk = Aelst >" => "3: an owner has no name"
   "at 0 Ann reads \u{1b}[2J"       => "3: the line has a control character"
+  "rounds 2 #\t\u{feff}"           => "3: the line has an invisible character"
   "rounds 2 #\t\r timeout 9"       => "3: the line has a control character"
 }
 
@@ -174,6 +175,8 @@ table Gap     | text: Str {
   ideographic | "\u{3000}"
 }
 
+const invisibles: List<Text> = ["\u{200b}", "\u{2060}", "\u{feff}"]
+
 type SignCount = Int where 1 <= it <= 80
 
 test "a remark is refused anywhere in an instruction, and changes nothing on a line of its own" (
@@ -184,11 +187,17 @@ test "a remark is refused anywhere in an instruction, and changes nothing on a l
 ) {
   var remark = "{"#".repeat(signs)}{after.text}{said}"
   for line_break in LineBreak.all { remark = remark.replace(line_break.text, " ") }
+  message = if invisibles.any(invisible => said.contains(invisible)) {
+    "the line has an invisible character"
+  } else {
+    "a comment needs a line of its own"
+  }
+
   for at, instruction in instructions {
     words = instruction.words().list()
     for place in 1..=words.size {
       line = "{words[..place].join(" ")}{before.text}{remark} {words[place..].join(" ")}"
-      expect complaint(with_line(at, line)) == "{at + 1}: a comment needs a line of its own"
+      expect complaint(with_line(at, line)) == "{at + 1}: {message}"
     }
 
     expect parse(with_line(at, "{instruction}\n{remark}")) == parse(instructions.join("\n"))
@@ -262,7 +271,7 @@ test "a title is kept composed, and is otherwise left as it's spelled" {
 }
 
 test "an invisible character is refused anywhere in an instruction, but not in a comment" {
-  invisible = each("\u{200b}", "\u{2060}", "\u{feff}")
+  invisible = each(invisibles)
   for at, instruction in instructions {
     for place in 0..=instruction.size {
       is_byte_order_mark = invisible == "\u{feff}" and at == 0 and place == 0
