@@ -1,6 +1,7 @@
 // These tests run the real main on a simulated machine.
-import server/scenarios { CommandResult, run_command, start_command, write_file }
+import server/scenarios { run_command, start_command, write_file }
 import ./drawn { Dealing, Lying }
+import ./helpers { expect_printed, expect_refused, first_write, five_archives, refusal }
 import ./model { Account, Repeat }
 import ./revision { Revision }
 
@@ -9,6 +10,7 @@ const overlap: Str = embed "../examples/overlap.txt"
 const busy: Str = embed "../examples/busy.txt"
 const too_many: Str = embed "../examples/too-many.txt"
 
+// This isn't in helpers.tests, since only this file can see main.
 pub fn with_tool(scene: fn()) {
   scenarios.run(main, autostart: false, files: [("forger", forger), ("busy", busy)], scene)
 }
@@ -118,35 +120,24 @@ test "a seed repeats a run, and another seed changes it" with scenarios {
 
 test "a scenario that can't be used gives the exit code 2" with scenarios {
   with_tool(() => {
-    expect run_command("x")
-      == CommandResult { exit_code: 2, stderr: "archives: \"x\": no such file or folder\n" }
+    expect run_command("x") == refusal("\"x\": no such file or folder")
     expect run_command("", input: "archives A\nliar B stale")
-      == CommandResult { exit_code: 2, stderr: "archives: line 2: there's no archive named B\n" }
+      == refusal("line 2: there's no archive named B")
     write_file("latin", [u8(0xe9)])
-    expect run_command("latin")
-      == CommandResult { exit_code: 2, stderr: "archives: the scenario isn't UTF-8\n" }
+    expect run_command("latin") == refusal("the scenario isn't UTF-8")
   })
 }
 
-fn refusal(line: Int, message: Str) -> CommandResult {
-  CommandResult { exit_code: 2, stderr: "archives: line {line}: {message}\n" }
-}
-
-const five_archives = "archives A B C D E\ntolerate 1\n"
-
 test "a remark after an instruction is refused" with scenarios {
   four = "archives A B C D"
-  write = "{five_archives}delay 10\nat 0 Ann writes Harbour = Van Aelst"
   (line, input) = each(
     (1, "{four} # four\ntolerate 1\nat 0 Ann reads Harbour\n"),
     (1, "{four} #four\ntolerate 1\nat 0 Ann reads Harbour\n"),
     (2, "{four} E\ntolerate 1 # one\n"),
-    (4, "{write} > Okafor # sold in 1921\nat 200 Ben reads Harbour\n"),
-    (5, "{write}\nat 200 Ben reads Harbour # after the sale\n"),
+    (4, "{first_write.trim_end()} > Okafor # sold in 1921\nat 200 Ben reads Harbour\n"),
+    (5, "{first_write}at 200 Ben reads Harbour # after the sale\n"),
   )
-  with_tool(() => {
-    expect run_command("", input: input) == refusal(line, "a comment needs a line of its own")
-  })
+  expect_refused(input, "line {line}: a comment needs a line of its own")
 }
 
 test "a comment may hold any #, and a title or an owner one that isn't alone" with scenarios {
@@ -178,9 +169,7 @@ test "a comment may hold any #, and a title or an owner one that isn't alone" wi
       not heard   E
 
     """
-  with_tool(() => {
-    expect run_command("", input: input) == CommandResult { exit_code: 0, stdout }
-  })
+  expect_printed(input, stdout)
 }
 
 // No quorum ever replies to these.
@@ -188,10 +177,10 @@ const two_silent = "{five_archives}liar A silent\nliar B silent\n"
 
 test "more than 1000 rounds are refused" with scenarios {
   rounds = each(1001, 4294967295)
-  with_tool(() => {
-    expect run_command("", input: "{two_silent}rounds {rounds}\nat 0 Ann reads Harbour\n")
-      == refusal(5, "\"{rounds}\" isn't a whole number from 1 to 1000")
-  })
+  expect_refused(
+    "{two_silent}rounds {rounds}\nat 0 Ann reads Harbour\n",
+    "line 5: \"{rounds}\" isn't a whole number from 1 to 1000",
+  )
 }
 
 test "1000 rounds are allowed, and times keep their range" with scenarios {
@@ -207,9 +196,7 @@ test "1000 rounds are allowed, and times keep their range" with scenarios {
       not heard   E
 
     """
-  with_tool(() => {
-    expect run_command("", input: input) == CommandResult { exit_code: 0, stdout }
-  })
+  expect_printed(input, stdout)
 }
 
 test "an option that can't be used gives the exit code 2" with scenarios {
@@ -220,10 +207,7 @@ test "an option that can't be used gives the exit code 2" with scenarios {
 }
 
 test "a mistake that isn't in one line is reported without a line" with scenarios {
-  with_tool(() => {
-    expect run_command("", input: "archives A")
-      == CommandResult { exit_code: 2, stderr: "archives: there's no tolerate line\n" }
-  })
+  expect_refused("archives A", "there's no tolerate line")
 }
 
 // test/exit_codes.sh has the output that's lost in other ways, which gives the exit code 3.

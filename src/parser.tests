@@ -1,6 +1,5 @@
 import random { Rng }
-
-const header = "archives A B C D E\ntolerate 1\n"
+import ./helpers { five_archives }
 
 fn complaint(text: Str) -> Text {
   _ = parse(text) catch mistake {
@@ -71,7 +70,7 @@ test complaint {
   "archives A B C D\ntolerate 1" => "outvoting 1 liar takes at least 5 archives"
 }
 
-fn complaint_about_line(line: Str) -> Text { complaint(header + line) }
+fn complaint_about_line(line: Str) -> Text { complaint(five_archives + line) }
 
 test complaint_about_line {
   "archives F"                     => "3: archives is given twice"
@@ -131,7 +130,7 @@ table Piece | text: Str {
 }
 
 fn task_of(line: Str) -> Task? {
-  scenario = parse(header + line) catch _ { return none }
+  scenario = parse(five_archives + line) catch _ { return none }
   scenario.errands[0].task
 }
 
@@ -206,7 +205,8 @@ test "a remark is refused anywhere in an instruction, and changes nothing on a l
 
 test "a # in a word with other characters is kept, unless it begins the name of an archive" {
   word = each("#2", "#remark", "##2", "C#", "a#b")
-  scenario = parse("{header}liar A forges {word}\nat 0 {word} writes Dusk {word} = Aelst {word}")
+  scenario =
+    parse("{five_archives}liar A forges {word}\nat 0 {word} writes Dusk {word} = Aelst {word}")
   expect scenario.partners[0].conduct == Conduct { forged_owner: word }
   expect scenario.errands[0].researcher == word
   expect scenario.errands[0].task == Task { artwork: "Dusk {word}", goal: :write(["Aelst {word}"]) }
@@ -373,7 +373,7 @@ test "an owner can be forged just when that same text can be written as one owne
   pieces: List<Piece>,
 ) {
   name = pieces.map(piece => piece.text).join("")
-  forgery = "{header}liar A forges {name}"
+  forgery = "{five_archives}liar A forges {name}"
   if task_of("at 0 Ann writes Dusk = {name}")?.goal is some(:write([owner])) {
     expect parse(forgery).partners[0].conduct == Conduct { forged_owner: owner }
   } else {

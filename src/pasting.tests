@@ -1,19 +1,8 @@
 // Whole runs of the command on text that was pasted from elsewhere.
-import server/scenarios { CommandResult, run_command }
-import ./main { with_tool }
-import ./sales { expect_printed }
-
-const first_write =
-  "archives A B C D E\ntolerate 1\ndelay 10\nat 0 Ann writes Harbour = Van Aelst\n"
+import server/scenarios
+import ./helpers { expect_printed, expect_refused, first_write, five_archives }
 
 const sale = "at 200 Ann sells Harbour = Van Aelst > Okafor"
-
-fn expect_refused(input: Str, complaint: Str) {
-  with_tool(() => {
-    expect run_command("", input: input)
-      == CommandResult { exit_code: 2, stderr: "archives: {complaint}\n" }
-  })
-}
 
 test "names are the same whatever their spaces and accents, and are printed composed"
     with scenarios {
@@ -89,7 +78,7 @@ test "a remark after ## doesn't become part of a buyer" with scenarios {
 
 test "an arrow between owners is refused" with scenarios {
   expect_refused(
-    "archives A B C D E\ntolerate 1\nat 0 Ann writes Harbour = Van Aelst {each("->", "→")} Okafor\n",
+    "{five_archives}at 0 Ann writes Harbour = Van Aelst {each("->", "→")} Okafor\n",
     "line 3: owners are separated by >, not by an arrow",
   )
 }
@@ -103,7 +92,7 @@ test "archives that are listed with commas are refused" with scenarios {
 
 test "a forged owner who would print as two is refused" with scenarios {
   expect_refused(
-    "archives A B C D E\ntolerate 1\nliar B forges Ripley > Duarte\nat 0 Ann reads Harbour\n",
+    "{five_archives}liar B forges Ripley > Duarte\nat 0 Ann reads Harbour\n",
     "line 3: a forged owner can't contain >, = or →",
   )
 }

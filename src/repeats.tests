@@ -1,7 +1,7 @@
 // Whole runs of the command on scenarios in which a sale is entered again.
-import server/scenarios { CommandResult, run_command }
+import server/scenarios { run_command }
+import ./helpers { expect_block, expect_printed, first_write }
 import ./main { with_tool }
-import ./sales { expect_printed }
 
 test "a sale that's entered again is shown as written" with scenarios {
   input = """
@@ -412,19 +412,7 @@ test "a repeat may read again, and \"cannot tell\" comes first" with scenarios {
     """)
 }
 
-const setup = "archives A B C D E\ntolerate 1\ndelay 10\nat 0 Ann writes Harbour = Van Aelst\n"
-
-// This is all that's printed for the researcher whose name begins the block.
-fn expect_block(lines: Str, block: Str, exit_code: u8 = 0) {
-  with_tool(() => {
-    ran = run_command("", input: "{setup}{lines}")
-    expect ran.exit_code == exit_code
-    expect ran.stdout.trim_end().split_text("\n\n").filter(shown => shown[..4] == block[..4])
-      == [block]
-  })
-}
-
-const sold_and_repeated: Str = """
+const sold_and_repeated = first_write + """
   at 300 Ann sells Harbour = Van Aelst > Okafor
   at 600 Cho sells Harbour = Van Aelst > Okafor
   """
@@ -437,7 +425,7 @@ test "a liar's dissent doesn't keep a repeat from being shown as written" with s
     ("forges Ripley", "revision 2: Van Aelst > Okafor > Ripley"),
   )
   expect_block(
-    "liar B {lie}\n{sold_and_repeated}",
+    "{sold_and_repeated}\nliar B {lie}",
     """
       Cho sells Harbour (600 to 620 ms)
         sale        Van Aelst > Okafor
@@ -471,7 +459,7 @@ test "too many liars can forge a sale that's then found on record" with scenario
   lines =
     "liar A forges Okafor\nliar B forges Okafor\nat 600 Cho sells Harbour = Van Aelst > Okafor"
   expect_block(
-    lines,
+    first_write + lines,
     block: """
       Cho sells Harbour (600 to 620 ms)
         sale        Van Aelst > Okafor
@@ -488,7 +476,7 @@ test "too many liars can forge a sale that's then found on record" with scenario
 }
 
 // Dev's revision reaches A and B at 510 ms, and the others at 600 ms.
-const half_stored: Str = """
+const half_stored = first_write + """
   delay 100 Dev
   delay 10 Dev A
   delay 10 Dev B
@@ -524,7 +512,7 @@ test "it's shown as written once the first entry has reached a quorum" with scen
 
 test "a repeat whose rounds end before that writes nothing" with scenarios {
   expect_block(
-    "rounds 1\n{half_stored}",
+    "{half_stored}\nrounds 1",
     """
       Cho sells Harbour (510 to 710 ms)
         sale        Van Aelst > Okafor
@@ -538,7 +526,7 @@ test "a repeat whose rounds end before that writes nothing" with scenarios {
 }
 
 // Dev reserves revision 2 at 310 ms. Eve's reaches every archive at 340 ms, and Dev's at 450 ms.
-const superseded: Str = """
+const superseded = first_write + """
   delay 80 Eve
   delay 70 Dev
   at 100 Eve writes Harbour = Van Aelst > Okafor
@@ -580,14 +568,14 @@ test "a repeat of the sale that superseded a writes line is shown as written" wi
 // Zoe believes Eve's revision, which was the latest at 400 ms, and only reserves at 700 ms. This is
 // why rule 5 in NOTES.md counts from the first entry.
 test "a writes line that overlapped the first entry can replace a repeat too" with scenarios {
-  lines = """
+  input = """
     {superseded}
     delay 150 Zoe
     at 250 Zoe sells Harbour = Okafor > Moreau
     at 600 Cho sells Harbour = Van Aelst > Duarte
     at 2000 Ben reads Harbour
     """
-  expect_block(lines, """
+  expect_block(input, """
     Ben reads Harbour (2000 to 2020 ms)
       answer      revision 3: Van Aelst > Okafor > Moreau
       supporters  A, B, C, D
@@ -609,7 +597,7 @@ test "a repeat isn't shown as written if its writes line superseded a sale" with
     at 2000 Ben reads Harbour
     """
   with_tool(() => {
-    stdout = run_command("", input: "{setup}{lines}").stdout
+    stdout = run_command("", input: first_write + lines).stdout
     expect stdout.contains("  wrote       nothing, as too few archives vouched for revision 2\n")
     expect stdout.contains("  answer      revision 3: Van Aelst > Duarte > Moreau\n")
   })

@@ -1,9 +1,10 @@
+import ./helpers { five_archives }
 import ./parser
 import ./revision { Stamp }
 
 // The last outcome, among five archives whose messages take 10 ms.
 fn last_outcome(lines: Str) -> Text {
-  parsed = parser.parse("archives A B C D E\ntolerate 1\ndelay 10\n{lines}")
+  parsed = parser.parse("{five_archives}delay 10\n{lines}")
   outcomes = simulation.run(parsed, 1)
   describe_outcome(parsed.partners, outcomes[outcomes.size - 1])
 }

@@ -1,14 +1,9 @@
 // Whole runs of the command on scenarios with sales.
-import server/scenarios { CommandResult, run_command }
+import server/scenarios { run_command }
+import ./helpers { expect_printed, expect_refused, researcher_of }
 import ./main { with_tool }
 
 const example: Str = embed "../examples/sale.txt"
-
-pub fn expect_printed(input: Str, stdout: Str) {
-  with_tool(() => {
-    expect run_command("", input: input) == CommandResult { exit_code: 0, stdout }
-  })
-}
 
 test "a sale adds its buyer despite a liar, but not for a forged owner" with scenarios {
   input = """
@@ -404,10 +399,7 @@ test "a sale that names three owners is refused" with scenarios {
     at 0 Ann writes Harbour = Van Aelst
     at 100 Ann sells Harbour = Van Aelst > Galerie Moreau > Okafor
     """
-  stderr = "archives: line 4: a sale names two different owners, as in SELLER > BUYER\n"
-  with_tool(() => {
-    expect run_command("", input: input) == CommandResult { exit_code: 2, stderr }
-  })
+  expect_refused(input, "line 4: a sale names two different owners, as in SELLER > BUYER")
 }
 
 test "README.md's sale is written, and its rival isn't" with scenarios {
@@ -494,9 +486,7 @@ test "with too many liars, the second sale to send a number is DECEIVED" with sc
       not heard   E
 
     """
-  with_tool(() => {
-    expect run_command("", input: double_sale) == CommandResult { exit_code: 1, stdout }
-  })
+  expect_printed(double_sale, stdout, exit_code: 1)
 }
 
 // Each DECEIVED row and each sent revision after the first write, with its researcher.
@@ -506,7 +496,7 @@ fn verdicts(input: Str) -> List<Text> {
     for line in block.lines() {
       words = line.words().list()
       if words[0] is "DECEIVED" | "wrote" | "sent" {
-        shown.push("{block.cut(' ').0} {words.join(" ")}")
+        shown.push("{researcher_of(block)} {words.join(" ")}")
       }
     }
   }
