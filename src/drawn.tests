@@ -9,6 +9,9 @@ import ./scenario { Delay, DelayRule, Errand, Partner, Scenario }
 // Liars who agree can outvote the truth, and those who don't can split the vote.
 pub type Lying = in_unison | in_two_camps | each_its_own
 
+// Whether there are sales, and whether many of those are entered again.
+pub type Dealing = no_sales | sales | repeats
+
 // Up to 15 archives that tolerate up to 3 liars. They have just that many, or with `too_many`, any
 // larger number. Most writes have a history of their own, which is their position. The rest share
 // one, so that rival revisions can look alike.
@@ -64,13 +67,18 @@ fn draw(seed: Int, lying: Lying, gap: Int, too_many: Bool = false) -> Scenario {
 }
 
 // The reads and writes begin so close together that they overlap.
-pub fn busy(seed: Int, lying: Lying, too_many: Bool = false) -> Scenario {
-  draw(seed, lying, 15, too_many)
+pub fn busy(
+  seed: Int,
+  lying: Lying,
+  dealing: Dealing = :no_sales,
+  too_many: Bool = false,
+) -> Scenario {
+  with_dealing(draw(seed, lying, 15, too_many), seed, dealing)
 }
 
 // Each read or write has time to finish in one round, before the next begins.
-pub fn quiet(seed: Int, lying: Lying) -> Scenario {
-  Scenario { ..draw(seed, lying, 1000), timeout: 400, max_rounds: 1 }
+pub fn quiet(seed: Int, lying: Lying, dealing: Dealing) -> Scenario {
+  with_dealing(Scenario { ..draw(seed, lying, 1000), timeout: 400, max_rounds: 1 }, seed, dealing)
 }
 
 // There are so few that a seller is often the last owner. Liars forge Ripley too.
@@ -78,7 +86,7 @@ pub const dealers: List<Text> = ["Moreau", "Okafor", "Ripley"]
 
 // The same scenario, in which most writes have become sales, and half of the liars refuse. It's
 // spread over three times as long, so that many sales have a rival and many don't.
-pub fn with_sales(take scenario: Scenario, seed: Int) -> Scenario {
+fn with_sales(take scenario: Scenario, seed: Int) -> Scenario {
   var rng = random.stream(seed, 2)
   for edit partner in scenario.partners {
     if edit partner.conduct is some(lies) { lies.is_refusing = rng.chance(0.5) }
@@ -100,7 +108,7 @@ pub fn with_sales(take scenario: Scenario, seed: Int) -> Scenario {
 
 // The same as `with_sales`, but each `writes` line ends with a sale, more of them overlap one, and
 // many others have become a repeat of one of the last few lines.
-pub fn with_repeats(take given: Scenario, seed: Int) -> Scenario {
+fn with_repeats(take given: Scenario, seed: Int) -> Scenario {
   var scenario = with_sales(given, seed), rng = random.stream(seed, 3), entered = List<Task>()
   for at, edit errand in scenario.errands {
     seller = rng.below(3)
@@ -121,7 +129,7 @@ pub fn with_repeats(take given: Scenario, seed: Int) -> Scenario {
 // Double sales are rare in the others. Here, most archives are liars who report the truth, but
 // agree to every reservation.
 pub fn oversold(seed: Int) -> Scenario {
-  var scenario = with_repeats(busy(seed, :each_its_own), seed), rng = random.stream(seed, 4)
+  var scenario = busy(seed, :each_its_own, :repeats), rng = random.stream(seed, 4)
   for edit partner in scenario.partners {
     if rng.chance(0.9) { partner.conduct = Conduct {} }
   }
@@ -129,9 +137,7 @@ pub fn oversold(seed: Int) -> Scenario {
   scenario
 }
 
-pub type Dealing = no_sales | sales | repeats
-
-pub fn with_dealing(take scenario: Scenario, seed: Int, dealing: Dealing) -> Scenario {
+fn with_dealing(take scenario: Scenario, seed: Int, dealing: Dealing) -> Scenario {
   match dealing {
     :no_sales => scenario
     :sales => with_sales(scenario, seed)

@@ -398,8 +398,7 @@ test "what's printed is what the archives sent, and only a deception gives the e
   seed: Int,
 ) with scenarios {
   has_too_many = each(false, true)
-  var given = drawn.busy(seed, each(Lying.all), has_too_many)
-  given = drawn.with_dealing(given, seed, each(Dealing.all))
+  given = drawn.busy(seed, each(Lying.all), each(Dealing.all), has_too_many)
   accounts = model.replay(given, simulation.watch(given, seed))
   is_deceived = accounts.any(
     account => account.believed_a_forgery

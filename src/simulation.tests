@@ -125,14 +125,12 @@ fn expect_no_deception(outcomes: [Outcome]) {
 }
 
 test "nobody is deceived when many researchers read and write at once" (seed: Int) {
-  var scenario = drawn.busy(seed, each(Lying.all))
-  scenario = drawn.with_dealing(scenario, seed, each(Dealing.all))
+  scenario = drawn.busy(seed, each(Lying.all), each(Dealing.all))
   expect_no_deception(run(scenario, seed))
 }
 
 test "one at a time, it behaves like a single honest archive" (seed: Int) {
-  var scenario = drawn.quiet(seed, each(Lying.all))
-  scenario = drawn.with_dealing(scenario, seed, each(Dealing.all))
+  scenario = drawn.quiet(seed, each(Lying.all), each(Dealing.all))
   var model = Map<Text, (Int, List<Text>)>()
   for outcome in run(scenario, seed) {
     edit record = model.get_or_insert(outcome.errand.task.artwork, (0, []))
@@ -180,10 +178,17 @@ test "how far the liars inflate changes no answer, no number and no time" (seed:
   }
 }
 
+// The outcome of the errand that was added last, which has to begin after all of the others.
+fn last_outcome(scenario: Scenario, seed: Int) -> Outcome {
+  outcome = run(scenario, seed)[scenario.errands.size - 1]
+  expect outcome.errand == scenario.errands.last()
+  outcome
+}
+
 test "once a busy spell is over, a reader gets an answer" (seed: Int) {
   var scenario = Scenario { ..drawn.busy(seed, each(Lying.all)), timeout: 400 }
   scenario.errands.push(errand(100_000, "Ben", :read))
-  reader = run(scenario, seed)[40]
+  reader = last_outcome(scenario, seed)
   expect reader.operation.phase is :answered(_) and reader.retries.is_empty()
 }
 
@@ -197,15 +202,11 @@ test "the busy scenarios do reach the hard cases" {
     > outcomes.size
 }
 
-fn busy_sales(seed: Int, lying: Lying) -> Scenario {
-  drawn.with_sales(drawn.busy(seed, lying), seed)
-}
-
 fn is_sale(outcome: Outcome) -> Bool { outcome.errand.task.goal is :sell(_) }
 
 test "no two sales of an artwork send the same number" (seed: Int) {
   var sent = Set<(Text, Int)>()
-  for outcome in run(busy_sales(seed, each(Lying.all)), seed) {
+  for outcome in run(drawn.busy(seed, each(Lying.all), :sales), seed) {
     if is_sale(outcome) and outcome.operation.phase.draft() is some(draft) {
       expect sent.add((outcome.errand.task.artwork, draft.revision.stamp.number))
     }
@@ -216,7 +217,7 @@ test "no two sales of an artwork send the same number" (seed: Int) {
 test "a written sale is in every later answer, unless an unfinished or later write replaced it" (
   seed: Int,
 ) {
-  outcomes = run(busy_sales(seed, each(Lying.all)), seed)
+  outcomes = run(drawn.busy(seed, each(Lying.all), :sales), seed)
   for sold in outcomes.filter(outcome => is_sale(outcome)) {
     :written(draft) = sold.operation.phase else continue
     history = draft.revision.history
@@ -234,13 +235,13 @@ test "a written sale is in every later answer, unless an unfinished or later wri
 }
 
 test "once a busy spell is over, neither liars nor sales that gave up block a sale" (seed: Int) {
-  var scenario = busy_sales(seed, each(Lying.all))
+  var scenario = drawn.busy(seed, each(Lying.all), :sales)
   scenario.delays.push(fixed_delay(5, ["Zoe"]))
   scenario.errands.push(errand(100_000, "Zoe", :read))
-  :answered(answer) = run(scenario, seed)[40].operation.phase else panic("there was no answer")
+  :answered(answer) = last_outcome(scenario, seed).operation.phase else panic("there was no answer")
   owner = answer.history.last() else return
   scenario.errands.push(errand(200_000, "Zoe", sale(owner, "Duarte")))
-  seller = run(scenario, seed)[41]
+  seller = last_outcome(scenario, seed)
   expect seller.operation.phase is :written(draft)
     and draft.revision.history == answer.history + ["Duarte"]
   expect seller.retries.is_empty()
@@ -273,7 +274,7 @@ test "a sale isn't blocked by one that gave up, in whatever order its messages a
 test "the busy scenarios with sales do reach the hard cases" {
   lying = each(Lying.all)
   sales = List
-    .filled_by(20, seed => run(busy_sales(seed, lying), seed))
+    .filled_by(20, seed => run(drawn.busy(seed, lying, :sales), seed))
     .flat_map(run => run)
     .filter(outcome => is_sale(outcome))
   expect sales.count(outcome => outcome.operation.phase is :written(_)) >= 20
@@ -290,14 +291,10 @@ test "the busy scenarios with sales do reach the hard cases" {
   }
 }
 
-fn busy_repeats(seed: Int, lying: Lying) -> Scenario {
-  drawn.with_repeats(drawn.busy(seed, lying), seed)
-}
-
 test "a repeat that's shown as written is in every later answer, unless a write replaced it" (
   seed: Int,
 ) {
-  outcomes = run(busy_repeats(seed, each(Lying.all)), seed)
+  outcomes = run(drawn.busy(seed, each(Lying.all), :repeats), seed)
   for repeat in outcomes {
     :on_record(found) = repeat.operation.phase else continue
     first_entry = outcomes[found.stamp.write]
@@ -319,7 +316,7 @@ fn is_repeat(outcome: Outcome) -> Bool { outcome.operation.phase is :on_record(_
 
 // Nothing is left to chance here, since a repeat that asks again would use up random numbers.
 test "if each repeat had been a read, everyone else would have fared just the same" (seed: Int) {
-  var scenario = busy_repeats(seed, each(Lying.all))
+  var scenario = drawn.busy(seed, each(Lying.all), :repeats)
   for at, edit rule in scenario.delays { rule.delay = fixed_delay(u32(10 + 7 * at)).delay }
   for edit partner in scenario.partners {
     if edit partner.conduct is some(conduct) { conduct.is_erratic = false }
@@ -338,22 +335,21 @@ test "if each repeat had been a read, everyone else would have fared just the sa
 test "once a busy spell is over, liars can't keep a repeat from being shown as written" (
   seed: Int,
 ) {
-  var scenario =
-    drawn.with_dealing(drawn.busy(seed, each(Lying.all)), seed, each(Dealing.sales, :repeats))
+  var scenario = drawn.busy(seed, each(Lying.all), each(Dealing.sales, :repeats))
   scenario.delays.push(DelayRule { delay: Delay { low: 0, high: 10 }, parties: ["Zoe"] })
   scenario.errands.push(errand(100_000, "Zoe", :read))
-  :answered(latest) = run(scenario, seed)[40].operation.phase else panic("there was no answer")
+  :answered(latest) = last_outcome(scenario, seed).operation.phase else panic("there was no answer")
   entered = scenario.errands[latest.stamp.write].task.goal
   if entered is not :sell(_) { return }
   scenario.errands.push(errand(200_000, "Zoe", entered))
-  repeat = run(scenario, seed)[41]
+  repeat = last_outcome(scenario, seed)
   expect repeat.operation.phase == :on_record(latest) and repeat.retries.is_empty()
 }
 
 test "the busy scenarios with repeats do reach the hard cases" {
   lying = each(Lying.all)
   repeats = List
-    .filled_by(40, seed => run(busy_repeats(seed, lying), seed))
+    .filled_by(40, seed => run(drawn.busy(seed, lying, :repeats), seed))
     .flat_map(run => run)
     .filter(outcome => is_repeat(outcome))
   shown = repeats.filter(outcome => outcome.operation.phase is :on_record(_))
@@ -495,8 +491,7 @@ test "a link's messages take every time that its last line allows, and no other"
 }
 
 test "with any number of liars, each client acts and is judged as the model says" (seed: Int) {
-  var scenario = drawn.busy(seed, each(Lying.all), too_many: each(false, true))
-  scenario = drawn.with_dealing(scenario, seed, each(Dealing.all))
+  scenario = drawn.busy(seed, each(Lying.all), each(Dealing.all), too_many: each(false, true))
   expect_as_modeled(scenario, seed)
 }
 
