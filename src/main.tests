@@ -2,7 +2,7 @@
 import server/scenarios { run_command, start_command, write_file }
 import ./drawn { Dealing, Lying }
 import ./helpers { expect_printed, expect_refused, first_write, five_archives, refusal }
-import ./model { Account, Repeat }
+import ./model { Account, Retry }
 import ./revision { Revision }
 
 const forger: Str = embed "../examples/forger.txt"
@@ -335,24 +335,24 @@ fn expect_reserving_shown(rows: [Row], names: [Text], account: Account) {
     == due
 }
 
-fn expect_repeats_shown(block: Str, given: Scenario, account: Account) {
+fn expect_retries_shown(block: Str, given: Scenario, account: Account) {
   shown = rows_of(block)
     .filter(row => row.label is "read again" | "retried" | "sent again")
     .map(row => "{row.label} {row.content}")
-  expect shown == account.repeats.map(repeat => repeat_in_words(given, repeat))
+  expect shown == account.retries.map(retry => retry_in_words(given, retry))
 }
 
-fn repeat_in_words(given: Scenario, repeat: Repeat) -> Text {
-  if repeat.step == :checking {
-    "read again at {repeat.time} ms, as too few had vouched for it"
-  } else if repeat.step == :reserving {
-    "retried at {repeat.time} ms, as only {repeat.count} had reserved"
-  } else if repeat.step == :storing {
-    "sent again at {repeat.time} ms, as only {repeat.count} had confirmed"
-  } else if model.is_quorum(given, repeat.count) {
-    "read again at {repeat.time} ms, as the replies settled nothing"
+fn retry_in_words(given: Scenario, retry: Retry) -> Text {
+  if retry.step == :checking {
+    "read again at {retry.time} ms, as too few had vouched for it"
+  } else if retry.step == :reserving {
+    "retried at {retry.time} ms, as only {retry.count} had reserved"
+  } else if retry.step == :storing {
+    "sent again at {retry.time} ms, as only {retry.count} had confirmed"
+  } else if model.is_quorum(given, retry.count) {
+    "read again at {retry.time} ms, as the replies settled nothing"
   } else {
-    "read again at {repeat.time} ms, as only {repeat.count} had replied"
+    "read again at {retry.time} ms, as only {retry.count} had replied"
   }
 }
 
@@ -415,7 +415,7 @@ test "what's printed is what the archives sent, and only a deception gives the e
     expect blocks[0].contains("more liars than stated") == has_too_many
     for id, account in accounts {
       expect_shown(blocks[1 + id], names, account)
-      expect_repeats_shown(blocks[1 + id], given, account)
+      expect_retries_shown(blocks[1 + id], given, account)
     }
   })
 }

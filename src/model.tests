@@ -16,7 +16,7 @@ pub data Arrival { time: Int, operation: Size, archive: Size, reply: Reply }
 
 // A time when a client should have tried again, and how many had replied, reserved or confirmed by
 // then.
-pub data Repeat { time: Int, step: Step, count: Int }
+pub data Retry { time: Int, step: Step, count: Int }
 pub type Step = reading | checking | reserving | storing
 
 // What should have come of one read, write or sale.
@@ -38,7 +38,7 @@ pub data Account {
   confirmers: List<Size> = [],
   is_complete: Bool = false,
   is_finished: Bool = false,
-  repeats: List<Repeat> = [],
+  retries: List<Retry> = [],
   last_request: Int,
   end: Int,  // Until it has finished, this is when it will give up.
 }
@@ -112,7 +112,7 @@ fn Account.wait_until(edit self, scenario: Scenario, time: Int) {
       :storing => @confirmers.size
     }
 
-    @repeats.push(Repeat { time: @last_request, step: @step(), count })
+    @retries.push(Retry { time: @last_request, step: @step(), count })
   }
 }
 
