@@ -1,5 +1,5 @@
 // These tests run the real main on a simulated machine.
-import server/scenarios { run_command, start_command, write_file }
+import server/scenarios { CommandResult, run_command, start_command, write_file }
 import ./drawn { Dealing, Lying }
 import ./helpers { expect_printed, expect_refused, first_write, five_archives, refusal }
 import ./model { Account, Retry }
@@ -109,6 +109,147 @@ test "a forgery is pointed out even if that very revision is written later" with
     expect blocks.map(block => block.contains("DECEIVED")) == [false, false, true]
     expect ran.exit_code == 1
   })
+}
+
+test "three rival writes are told apart, and the one that began last is kept" with scenarios {
+  input = """
+    archives A B C D E F G H I
+    tolerate 2
+    liar H silent
+    liar I silent
+    timeout 700
+    rounds 1
+    delay 10
+    delay 300 Ann
+    delay 10 Ann A
+    delay 300 Cho
+    delay 10 Cho B
+    delay 300 Dev
+    delay 10 Dev C
+    at 0 Ann writes Harbour = Van Aelst
+    at 0 Cho writes Harbour = Van Aelst
+    at 0 Dev writes Harbour = De Wit
+    at 700 Ben reads Harbour
+    at 2000 Ben reads Harbour
+    """
+  stdout = """
+    9 archives, of which 2 may lie. A quorum is 7, and an answer needs 3 supporters.
+    H stays silent.
+    I stays silent.
+
+    Ann writes Harbour (0 to 1200 ms)
+      found       no record
+      supporters  A, B, C, D, E, F, G
+      dissenters  none
+      not heard   H, I
+      wrote       revision 1: Van Aelst
+      confirmed   A, B, C, D, E, F, G
+
+    Cho writes Harbour (0 to 1200 ms)
+      found       no record
+      supporters  A, B, C, D, E, F, G
+      dissenters  none
+      not heard   H, I
+      wrote       revision 1: Van Aelst
+      confirmed   A, B, C, D, E, F, G
+
+    Dev writes Harbour (0 to 1200 ms)
+      found       no record
+      supporters  A, B, C, D, E, F, G
+      dissenters  none
+      not heard   H, I
+      wrote       revision 1: De Wit
+      confirmed   A, B, C, D, E, F, G
+
+    Ben reads Harbour (700 to 1400 ms)
+      answer      cannot tell
+      heard from  A, with revision 1: Van Aelst
+      heard from  B, with a rival revision 1: Van Aelst
+      heard from  C, with the 2nd rival revision 1: De Wit
+      heard from  D, E, F, G, with no record
+      not heard   H, I
+
+    Ben reads Harbour (2000 to 2020 ms)
+      answer      revision 1: De Wit
+      supporters  A, B, C, D, E, F, G
+      dissenters  none
+      not heard   H, I
+
+    """
+  with_tool(() => {
+    write_file("rivals.txt", input)
+    expect run_command("rivals.txt") == CommandResult { exit_code: 0, stdout }
+  })
+}
+
+test "a write that's only sent still gives the exit code 0" with scenarios {
+  input = """
+    archives A B C D E
+    tolerate 1
+    liar A silent
+    liar A erratic
+    liar B silent
+    delay 10
+    rounds 2
+    at 0 Ann writes Harbour = Van Aelst
+    """
+  stdout = """
+    5 archives, of which 1 may lie. A quorum is 4, and an answer needs 2 supporters.
+    A stays silent, erratically.
+    B stays silent.
+    That's more liars than stated, so answers may be wrong.
+
+    Ann writes Harbour (0 to 620 ms)
+      read again  at 200 ms, as only 3 had replied
+      found       no record
+      supporters  A, C, D, E
+      dissenters  none
+      not heard   B
+      sent again  at 420 ms, as only 3 had confirmed
+      sent        revision 1: Van Aelst
+      confirmed   C, D, E (no quorum, so readers may or may not see it)
+
+    """
+  with_tool(() => {
+    expect run_command("--seed 1", input: input) == CommandResult { exit_code: 0, stdout }
+  })
+}
+
+test "neither a write nor a sale goes past the highest number" with scenarios {
+  input = """
+    archives A B C D E
+    tolerate 1
+    liar A inflates 9223372036854775807
+    liar B inflates 9223372036854775807
+    delay 10
+    at 0 Ann writes Harbour = Van Aelst
+    at 100 Cho sells Harbour = Van Aelst > Okafor
+    """
+  stdout = """
+    5 archives, of which 1 may lie. A quorum is 4, and an answer needs 2 supporters.
+    A inflates revision numbers to 9223372036854775807.
+    B inflates revision numbers to 9223372036854775807.
+    That's more liars than stated, so answers may be wrong.
+
+    Ann writes Harbour (0 to 20 ms)
+      found       revision 9223372036854775807: no owners
+      supporters  A, B
+      dissenters  C, D, with no record
+      not heard   E
+      DECEIVED    nobody had written that revision
+      wrote       nothing, as there's no higher number
+
+    Cho sells Harbour (100 to 120 ms)
+      sale        Van Aelst > Okafor
+      found       revision 9223372036854775807: no owners
+      supporters  A, B
+      dissenters  C, D, with no record
+      not heard   E
+      DECEIVED    nobody had written that revision
+      wrote       nothing, as there's no higher number
+
+    """
+  expect_printed(input, stdout, exit_code: 1)
 }
 
 test "a seed repeats a run, and another seed changes it" with scenarios {

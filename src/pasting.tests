@@ -76,6 +76,20 @@ test "a remark after ## doesn't become part of a buyer" with scenarios {
   )
 }
 
+test "a # that only a line break follows is still a remark" with scenarios {
+  expect_refused(
+    "{five_archives}at 0 Ann reads Harbour #\u{2028}\n",
+    "line 3: a comment needs a line of its own",
+  )
+}
+
+test "an invisible character is reported before a remark or an arrow" with scenarios {
+  expect_refused(
+    "{five_archives}at 0 Ann writes Harbour = Van Aelst -> Okafor\u{200b} # sold in 1921\n",
+    "line 3: the line has an invisible character",
+  )
+}
+
 test "an arrow between owners is refused" with scenarios {
   expect_refused(
     "{five_archives}at 0 Ann writes Harbour = Van Aelst {each("->", "→")} Okafor\n",

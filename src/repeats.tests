@@ -602,3 +602,95 @@ test "a repeat isn't shown as written if its writes line superseded a sale" with
     expect stdout.contains("  answer      revision 3: Van Aelst > Duarte > Moreau\n")
   })
 }
+
+test "repeats of two artworks each wait for their own vouchers" with scenarios {
+  input = """
+    archives A B C D E
+    tolerate 1
+    delay 10
+    rounds 2
+    timeout 350
+    delay 340 Dev
+    delay 10 Dev A
+    delay 10 Dev B
+    delay 80 Eve
+    delay 70 Fay
+    at 0 Ann writes Harbour = Van Aelst
+    at 0 Ann writes Orchard = De Wit
+    at 100 Dev sells Harbour = Van Aelst > Okafor
+    at 100 Eve writes Orchard = De Wit > Okafor
+    at 100 Fay sells Orchard = De Wit > Duarte
+    at 400 Cho sells Orchard = De Wit > Okafor
+    at 1500 Cho sells Harbour = Van Aelst > Okafor
+    """
+  expect_printed(input, """
+    5 archives, of which 1 may lie. A quorum is 4, and an answer needs 2 supporters.
+
+    Ann writes Harbour (0 to 40 ms)
+      found       no record
+      supporters  A, B, C, D
+      dissenters  none
+      not heard   E
+      wrote       revision 1: Van Aelst
+      confirmed   A, B, C, D
+
+    Ann writes Orchard (0 to 40 ms)
+      found       no record
+      supporters  A, B, C, D
+      dissenters  none
+      not heard   E
+      wrote       revision 1: De Wit
+      confirmed   A, B, C, D
+
+    Dev sells Harbour (100 to 2140 ms)
+      sale        Van Aelst > Okafor
+      read again  at 450 ms, as only 2 had replied
+      found       revision 1: Van Aelst
+      supporters  A, B, C, D
+      dissenters  none
+      not heard   E
+      retried     at 1130 ms, as only 2 had reserved
+      reserved    A, B, C, D
+      sent again  at 1810 ms, as only 2 had confirmed
+      wrote       revision 2: Van Aelst > Okafor
+      confirmed   A, B, C, D
+
+    Eve writes Orchard (100 to 420 ms)
+      found       revision 1: De Wit
+      supporters  A, B, C, D
+      dissenters  none
+      not heard   E
+      wrote       revision 2: De Wit > Okafor
+      confirmed   A, B, C, D
+
+    Fay sells Orchard (100 to 520 ms)
+      sale        De Wit > Duarte
+      found       revision 1: De Wit
+      supporters  A, B, C, D
+      dissenters  none
+      not heard   E
+      reserved    A, B, C, D
+      wrote       revision 2: De Wit > Duarte
+      confirmed   A, B, C, D
+
+    Cho sells Orchard (400 to 1100 ms)
+      sale        De Wit > Okafor
+      found       revision 2: De Wit > Okafor
+      supporters  A, B, C, D
+      dissenters  none
+      not heard   E
+      read again  at 750 ms, as too few had vouched for it
+      wrote       nothing, as too few archives vouched for revision 2
+
+    Cho sells Harbour (1500 to 1870 ms)
+      sale        Van Aelst > Okafor
+      found       revision 2: Van Aelst > Okafor
+      supporters  A, B
+      dissenters  C, D, with revision 1: Van Aelst
+      not heard   E
+      read again  at 1850 ms, as too few had vouched for it
+      wrote       revision 2: Van Aelst > Okafor
+      note        already on record, so nothing was added
+
+    """)
+}

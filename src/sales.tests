@@ -293,6 +293,52 @@ test "a sale asks again, and gets a number that its rival has freed" with scenar
     """)
 }
 
+test "a sale reads again if an overlapping write splits its vote" with scenarios {
+  input = """
+    archives A B C D E
+    tolerate 1
+    liar B inflates 99
+    delay 10
+    delay 90 Ann
+    delay 10 Ann A
+    at 0 Ann writes Harbour = Van Aelst
+    at 500 Ann writes Harbour = Van Aelst > Moreau
+    at 700 Cho sells Harbour = Moreau > Okafor
+    """
+  expect_printed(input, """
+    5 archives, of which 1 may lie. A quorum is 4, and an answer needs 2 supporters.
+    B inflates revision numbers to 99.
+
+    Ann writes Harbour (0 to 360 ms)
+      found       no record
+      supporters  A, C, D
+      dissenters  B, with revision 99: no owners
+      not heard   E
+      wrote       revision 1: Van Aelst
+      confirmed   A, B, C, D
+
+    Ann writes Harbour (500 to 860 ms)
+      found       revision 1: Van Aelst
+      supporters  A, C, D
+      dissenters  B, with revision 99: Van Aelst
+      not heard   E
+      wrote       revision 2: Van Aelst > Moreau
+      confirmed   A, B, C, D
+
+    Cho sells Harbour (700 to 960 ms)
+      sale        Moreau > Okafor
+      read again  at 900 ms, as the replies settled nothing
+      found       revision 2: Van Aelst > Moreau
+      supporters  A, C
+      dissenters  B, with revision 99: Van Aelst > Moreau
+      dissenters  D, E, with revision 1: Van Aelst
+      reserved    A, B, C, D
+      wrote       revision 3: Van Aelst > Moreau > Okafor
+      confirmed   A, B, C, D
+
+    """)
+}
+
 test "a sale gives up after its last round" with scenarios {
   input = """
     archives A B C D E
@@ -487,6 +533,61 @@ test "with too many liars, the second sale to send a number is DECEIVED" with sc
 
     """
   expect_printed(double_sale, stdout, exit_code: 1)
+}
+
+test "a sale that believes a stale copy is DECEIVED, between the retries of its steps"
+    with scenarios {
+  input = """
+    archives A
+    tolerate 0
+    liar A stale
+    delay 10
+    timeout 15
+    at 0 Ann writes Harbour = Van Aelst
+    at 100 Ann sells Harbour = Van Aelst > Okafor
+    at 200 Cho sells Harbour = Van Aelst > Duarte
+    """
+  stdout = """
+    1 archive, of which 0 may lie. A quorum is 1, and an answer needs 1 supporter.
+    A serves stale copies.
+    That's more liars than stated, so answers may be wrong.
+
+    Ann writes Harbour (0 to 40 ms)
+      read again  at 15 ms, as only 0 had replied
+      found       no record
+      supporters  A
+      dissenters  none
+      sent again  at 35 ms, as only 0 had confirmed
+      wrote       revision 1: Van Aelst
+      confirmed   A
+
+    Ann sells Harbour (100 to 160 ms)
+      sale        Van Aelst > Okafor
+      read again  at 115 ms, as only 0 had replied
+      found       revision 1: Van Aelst
+      supporters  A
+      dissenters  none
+      retried     at 135 ms, as only 0 had reserved
+      reserved    A
+      sent again  at 155 ms, as only 0 had confirmed
+      wrote       revision 2: Van Aelst > Okafor
+      confirmed   A
+
+    Cho sells Harbour (200 to 260 ms)
+      sale        Van Aelst > Duarte
+      read again  at 215 ms, as only 0 had replied
+      found       revision 1: Van Aelst
+      supporters  A
+      dissenters  none
+      DECEIVED    a newer write had already completed
+      retried     at 235 ms, as only 0 had reserved
+      reserved    A
+      sent again  at 255 ms, as only 0 had confirmed
+      wrote       revision 2: Van Aelst > Duarte
+      confirmed   A
+
+    """
+  expect_printed(input, stdout, exit_code: 1)
 }
 
 // Each DECEIVED row and each sent revision after the first write, with its researcher.
