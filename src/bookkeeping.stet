@@ -78,7 +78,7 @@ spec fn keeps_others(before: Simulation, after: Simulation, operation: Int) -> B
 proof fn comes_from_scenario(simulation: Simulation, artwork: Str, revision: Revision) {
   decreases revision.stamp.number
   claim if is_within_limit(simulation.scenario)
-      and cluster.was_written(simulation.cluster.operations, artwork, revision) {
+      and client.was_written(simulation.cluster.operations, artwork, revision) {
     is_in_scenario(simulation.scenario, artwork, revision)
   }
 

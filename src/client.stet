@@ -394,3 +394,13 @@ fn after_vote(id: Size, goal: Goal, believed: Revision) -> Phase {
   if believed.history.ends_with([sale.seller, sale.buyer]) { return :checking(believed) }
   if believed.history.last() == sale.seller { :reserving(draft) } else { :not_the_owner(believed) }
 }
+
+// Whether a client sent this very revision to be stored for this artwork, or it's the blank record.
+// An operation's id is its position.
+pub fn was_written(operations: [Operation], artwork: Str, revision: Revision) -> Bool {
+  if revision == Revision.blank() { return true }
+  writer = operations.get(revision.stamp.write) else return false
+  writer.task.artwork == artwork
+    and writer.phase.draft() is some(draft)
+    and draft.revision == revision
+}

@@ -5,7 +5,7 @@ proof fn is_not_deceived(cluster: Cluster, id: Size, believed: Revision) {
   require id < cluster.operations.size, cluster.operations[id].phase.believed() == believed
   claim if marked(cluster.lies) <= cluster.quorums.max_liars {
     was_written(cluster.operations, cluster.operations[id].task.artwork, believed)
-      and if cluster.preceding[id] is some(completed) {
+      and if cluster.judge.preceding[id] is some(completed) {
         not believed.stamp.is_before(completed.revision.stamp)
       }
   }
@@ -14,7 +14,7 @@ proof fn is_not_deceived(cluster: Cluster, id: Size, believed: Revision) {
   if marked(cluster.lies) <= cluster.quorums.max_liars {
     // An honest archive reported it, and those only keep what was written.
     outvoting.has_honest_supporter(cluster.quorums, cluster.lies, reports, believed)
-    if cluster.preceding[id] is some(completed) {
+    if cluster.judge.preceding[id] is some(completed) {
       outvoting.is_not_outdated(
         cluster.quorums, cluster.lies, reports, believed, completed.revision.stamp,
         completed.confirmed,
@@ -104,7 +104,7 @@ pub proof fn quiet_read_is_answered(cluster: Cluster, id: Size) {
   last = last_before(cluster, id)
 
   // Every archive begins with the blank record, just as if it had confirmed it.
-  confirmed = cluster.preceding[id]?.confirmed else cluster.lies.map(_ => true)
+  confirmed = cluster.judge.preceding[id]?.confirmed else cluster.lies.map(_ => true)
   outvoting.quiet_vote_settles(cluster.quorums, cluster.lies, reports, last, confirmed)
   if cluster.operations[id].phase.believed() is some(believed) {
     is_not_deceived(cluster, id, believed)
@@ -161,7 +161,7 @@ pub proof fn honest_confirmations_suffice(cluster: Cluster, id: Size) {
 
 // The last write that had completed when an operation began.
 pub spec fn last_before(cluster: Cluster, id: Size) -> Revision {
-  if cluster.preceding.get(id) is some(some(completed)) {
+  if cluster.judge.preceding.get(id) is some(some(completed)) {
     completed.revision
   } else {
     Revision.blank()

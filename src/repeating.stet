@@ -1,6 +1,57 @@
 // What follows from a cluster's claims for a sale that finds itself on record.
 part of cluster
 
+// For each operation, the stamp that each archive had for its artwork when it began.
+//
+// The judge's `preceding` only has writes that a quorum confirmed to their writer. A repeat can be
+// shown as written before that, or though it never happens, and later reads still mustn't miss its
+// revision. The floors show that the honest archives which vouched had it when such a read began.
+type Floors = List<List<Stamp>>
+
+// No honest archive has or reports anything older than its floor, whether the report is still on
+// its way or has arrived.
+spec fn floors_hold(cluster: Cluster) -> Bool {
+  all_are_there = cluster.floors.size == cluster.operations.size
+    and every stamps in cluster.floors { stamps.size == cluster.lies.size }
+  kept = every id, operation in cluster.operations {
+    every at, archive in cluster.archives {
+      meets_floor(cluster.floors, id, at, archive.current(operation.task.artwork).stamp)
+    }
+  }
+
+  on_the_way = every _, reply in cluster.replies {
+    if cluster.lies.get(reply.archive) == false and reply.body is :report(reported, _) {
+      meets_floor(cluster.floors, reply.operation, reply.archive, reported.stamp)
+    }
+  }
+
+  arrived = every id, operation in cluster.operations {
+    every at, report in operation.reports {
+      if cluster.lies.get(at) == false and report is some(reported) {
+        meets_floor(cluster.floors, id, at, reported.stamp)
+      }
+    }
+  }
+
+  all_are_there and kept and on_the_way and arrived
+}
+
+spec fn meets_floor(floors: [List<Stamp>], id: Int, archive: Int, stamp: Stamp) -> Bool {
+  floors.get(id) is some(stamps)
+    and stamps.get(archive) is some(floor)
+    and not stamp.is_before(floor)
+}
+
+// An operation that has just begun comes after every repeat of its artwork that has been shown as
+// written by now.
+spec fn comes_after_every_repeat(cluster: Cluster, id: Size) -> Bool {
+  cluster.operations.get(id) is some(later) and every repeat, earlier in cluster.operations {
+    if earlier.task.artwork == later.task.artwork and earlier.phase is :on_record(_) {
+      comes_after(cluster, repeat, id)
+    }
+  }
+}
+
 // The honest archives that vouched for a repeat had done so when a later operation began.
 pub spec fn comes_after(cluster: Cluster, repeat: Int, later: Int) -> Bool {
   cluster.operations.get(repeat) is some(seller)

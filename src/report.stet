@@ -1,6 +1,6 @@
 // What the command prints: each answer, with its supporters and dissenters.
 import ./client { Goal, Phase }
-import ./cluster { Deception }
+import ./judge { Deception }
 import ./liar { Conduct }
 import ./revision { Number, Revision }
 import ./scenario { Partner, Scenario }

@@ -63,13 +63,13 @@ pub proof fn sale_is_in_later_answers(cluster: Cluster, sale: Size, later: Size)
 
   spec artwork = cluster.operations[later].task.artwork
   claim if sent_by_sale(cluster, sale, artwork) is some(sold)
-      and covers(cluster.preceding[later], sold.stamp)
+      and covers(cluster.judge.preceding[later], sold.stamp)
       and cluster.operations[later].phase.believed() is some(answer) {
     sold.history.is_prefix_of(answer.history) or is_replaced(cluster, sale, artwork, answer.history)
   }
 
   if sent_by_sale(cluster, sale, artwork) is some(sold)
-      and covers(cluster.preceding[later], sold.stamp)
+      and covers(cluster.judge.preceding[later], sold.stamp)
       and cluster.operations[later].phase.believed() is some(answer) {
     is_not_deceived(cluster, later, answer)
     prove every other: Size { is_no_rival(cluster, other, artwork, sold.stamp) } by {

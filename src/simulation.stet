@@ -1,7 +1,8 @@
 // The simulated network: a clock that drives a cluster through a scenario.
 import random { Rng }
 import ./client { Action, Operation }
-import ./cluster { Cluster, Deception, Envelope, Ticket }
+import ./cluster { Cluster, Envelope, Ticket }
+import ./judge { Deception }
 import ./liar { Liar }
 import ./outvoting
 import ./revision { Revision }
