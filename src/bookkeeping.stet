@@ -84,7 +84,7 @@ proof fn comes_from_scenario(simulation: Simulation, artwork: Str, revision: Rev
 
   if is_within_limit(simulation.scenario)
       and simulation.cluster.operations.get(revision.stamp.write) is some(writer)
-      and writer.phase.draft() is some(draft)
+      and writer.phase.sent() is some(draft)
       and draft.revision == revision {
     // If it's a sale, then what it added to was written too, under a lower number.
     cluster.sale_only_adds_its_buyer(simulation.cluster, revision.stamp.write)

@@ -6,7 +6,7 @@ import ./messages { Reply, Request }
 import ./quorum { Quorums }
 import ./revision { History, Revision, Stamp }
 import ./vote { Report }
-import ./vouching { Holding }
+import ./vouching { Testimony }
 
 pub data Sale { seller: Text, buyer: Text }
 pub type Goal = read | write(History) | sell(Sale)
@@ -75,7 +75,7 @@ pub type Operation {
   pub readonly quorums: Quorums,
   pub readonly phase: Phase,
   pub readonly reports: List<Report>,
-  pub readonly holdings: List<Holding?>,  // Only a sale has these, and they outlast its vote.
+  pub readonly testimonies: List<Testimony?>,  // Only a sale has these, and they outlast its vote.
   pub readonly stances: List<Stance>,
   pub readonly confirmed: List<Bool>,
   max_rounds: Rounds,
@@ -83,9 +83,9 @@ pub type Operation {
 }
   claim @reports.size == @quorums.archives and @confirmed.size == @quorums.archives
   claim @stances.size == @quorums.archives
-  claim @holdings.size == if @task.goal is :sell(_) { @quorums.archives } else { 0 }
+  claim @testimonies.size == if @task.goal is :sell(_) { @quorums.archives } else { 0 }
 
-  // Nothing is believed unless the reports vouch for it.
+  // Nothing is believed unless it wins the vote.
   claim if @phase.believed() is some(believed) { vote.is_believable(@quorums, @reports, believed) }
 
   // In particular, a quorum has replied, and more archives repeat it than could be lying.
@@ -116,16 +116,16 @@ pub type Operation {
 
   // It's shown as written just when a quorum has vouched for that revision.
   claim if @phase is :checking(found) | :on_record(found) | :unvouched(found) {
-    (@phase is :on_record(_)) == vouching.is_vouched(@quorums, @holdings, found.stamp)
+    (@phase is :on_record(_)) == vouching.is_vouched(@quorums, @testimonies, found.stamp)
   }
 
   // Until the vote settles, whoever has been heard has a vote.
   claim if @phase is :asking | :cannot_tell {
-    every at, holding in @holdings { holding is none or @reports[at] is not none }
+    every at, testimony in @testimonies { testimony is none or @reports[at] is not none }
   }
 
   // A draft has the researcher's history, and the number after the believed one.
-  claim if @phase.plan() is some(draft) {
+  claim if @phase.drafted() is some(draft) {
     carries_out(@task.goal, draft)
       and draft.revision.stamp.number == draft.basis.stamp.number + 1
       and draft.revision.stamp.write == @id
@@ -133,7 +133,7 @@ pub type Operation {
 
   // Only a sale reserves, and it stores just when a quorum has agreed.
   claim if @phase is :reserving(_) | :unreserved(_) { @task.goal is :sell(_) }
-  claim (@task.goal is :sell(_) and @phase.draft() is not none)
+  claim (@task.goal is :sell(_) and @phase.sent() is not none)
     == (count_agreed(@stances) >= @quorums.needed())
 
   // It doesn't wait for a quorum that can no longer agree.
@@ -150,8 +150,8 @@ pub type Operation {
     if (old @phase).believed() is not none {
       @reports == old @reports
         and @phase.believed() == (old @phase).believed()
-        and @phase.plan() == (old @phase).plan()
-        and if (old @phase).draft() is not none { @phase.draft() == (old @phase).draft() }
+        and @phase.drafted() == (old @phase).drafted()
+        and if (old @phase).sent() is not none { @phase.sent() == (old @phase).sent() }
     }
   }
 
@@ -194,7 +194,7 @@ pub fn Phase.believed(self) -> Revision? {
 }
 
 // What has been sent to be stored.
-pub fn Phase.draft(self) -> Draft? {
+pub fn Phase.sent(self) -> Draft? {
   match self {
     :storing(draft) | :written(draft) | :unconfirmed(draft) => draft
     :reserving(_) | :unreserved(_) | :checking(_) | :on_record(_) | :unvouched(_) => none
@@ -203,14 +203,14 @@ pub fn Phase.draft(self) -> Draft? {
 }
 
 // What has been drafted, whether or not it has been sent.
-pub fn Phase.plan(self) -> Draft? {
-  if self is :reserving(draft) | :unreserved(draft) { draft } else { @draft() }
+pub fn Phase.drafted(self) -> Draft? {
+  if self is :reserving(draft) | :unreserved(draft) { draft } else { @sent() }
 }
 
 pub fn Operation.new(id: Size, take task: Task, quorums: Quorums, max_rounds: Rounds) -> Operation {
   claim result.phase is :asking and result.round == 1
   claim every report in result.reports { report is none }
-  claim every holding in result.holdings { holding is none }
+  claim every testimony in result.testimonies { testimony is none }
   claim every stance in result.stances { stance == :unheard }
   claim every has_confirmed in result.confirmed { not has_confirmed }
 
@@ -221,7 +221,7 @@ pub fn Operation.new(id: Size, take task: Task, quorums: Quorums, max_rounds: Ro
     quorums,
     phase: :asking,
     reports: List.filled_by(quorums.archives, _ => none),
-    holdings: List.filled_by(tracked, _ => none),
+    testimonies: List.filled_by(tracked, _ => none),
     stances: List.filled(quorums.archives, Stance.unheard),
     confirmed: List.filled(quorums.archives, false),
     max_rounds,
@@ -256,11 +256,11 @@ pub spec fn is_recorded(before: Operation, after: Operation, archive: Size, repl
       } else {
         before.reports
       }
-    and after.holdings
-      == if reply is :report(reported, is_disputed) and wants_holding(before, archive) {
-        before.holdings.with_item_at(archive, Holding { stamp: reported.stamp, is_disputed })
+    and after.testimonies
+      == if reply is :report(reported, is_disputed) and wants_testimony(before, archive) {
+        before.testimonies.with_item_at(archive, Testimony { stamp: reported.stamp, is_disputed })
       } else {
-        before.holdings
+        before.testimonies
       }
     and after.stances
       == if before.phase is :reserving(_) and reply is :agreed {
@@ -280,10 +280,10 @@ pub spec fn is_recorded(before: Operation, after: Operation, archive: Size, repl
       }
 }
 
-spec fn wants_holding(operation: Operation, archive: Size) -> Bool {
-  operation.holdings.get(archive) is some(holding) and match operation.phase {
+spec fn wants_testimony(operation: Operation, archive: Size) -> Bool {
+  operation.testimonies.get(archive) is some(testimony) and match operation.phase {
     :asking => true
-    :checking(found) => not vouching.is_undisputed(holding, found.stamp)
+    :checking(found) => not vouching.is_undisputed(testimony, found.stamp)
     else => false
   }
 }
@@ -299,24 +299,24 @@ pub fn Operation.receive(edit self, archive: Size, take reply: Reply) -> Action 
 
   match take reply {
     :report(reported, is_disputed) => {
-      holding = Holding { stamp: reported.stamp, is_disputed }
+      testimony = Testimony { stamp: reported.stamp, is_disputed }
       match @phase {
         :asking => {
-          if @task.goal is :sell(_) { @holdings[archive] = holding }
+          if @task.goal is :sell(_) { @testimonies[archive] = testimony }
           @reports[archive] = reported
           believed = vote.decide(@quorums, @reports) else return :wait
           @phase = after_vote(@id, @task.goal, believed)
         }
         :checking(found) => {
-          if vouching.is_undisputed(@holdings[archive], found.stamp) { return :wait }
-          @holdings[archive] = holding
+          if vouching.is_undisputed(@testimonies[archive], found.stamp) { return :wait }
+          @testimonies[archive] = testimony
         }
         else => return :wait
       }
 
       // Checking goes on in the same rounds as the vote, since it asks the same thing.
       if @phase is :checking(found) {
-        if not vouching.is_vouched(@quorums, @holdings, found.stamp) { return :wait }
+        if not vouching.is_vouched(@quorums, @testimonies, found.stamp) { return :wait }
         @phase = :on_record(found)
       }
 
@@ -352,7 +352,7 @@ pub fn Operation.receive(edit self, archive: Size, take reply: Reply) -> Action 
 // The replies haven't sufficed, so the client tries again or gives up.
 pub fn Operation.time_out(edit self) -> Action {
   claim @reports == old @reports and @stances == old @stances and @confirmed == old @confirmed
-  claim @holdings == old @holdings
+  claim @testimonies == old @testimonies
   claim is_told(old self, self, result) and (result == :wait) == ((old self).request() is none)
   claim is_counted(old self, self, result)
 
@@ -401,6 +401,6 @@ pub fn was_written(operations: [Operation], artwork: Str, revision: Revision) ->
   if revision == Revision.blank() { return true }
   writer = operations.get(revision.stamp.write) else return false
   writer.task.artwork == artwork
-    and writer.phase.draft() is some(draft)
+    and writer.phase.sent() is some(draft)
     and draft.revision == revision
 }

@@ -97,7 +97,7 @@ fn start_reserving() -> Operation {
 test "a sale reserves the next number at a quorum, and only then sends its history" {
   var seller = start_reserving()
   for archive in [0, 1, 1, 2] { expect seller.receive(archive, :agreed) == :wait }
-  expect seller.message() == :reserve("Harbour", fifth) and seller.phase.draft() is none
+  expect seller.message() == :reserve("Harbour", fifth) and seller.phase.sent() is none
   expect seller.receive(3, :agreed) == :send
   expect seller.message()
     == :store("Harbour", Revision { stamp: fifth, history: ["Aelst", "Okafor"] })

@@ -10,7 +10,7 @@ import ./quorum { Quorums }
 import ./revision { Number, Revision, Stamp }
 import ./tally
 import ./vote
-import ./vouching { Holding }
+import ./vouching { Testimony }
 
 part guarantees, repeating, selling, verdicts
 
@@ -72,19 +72,19 @@ pub type Cluster {
     }
   }
 
-  // What an honest archive has said of its holding stays true.
+  // What an honest archive has testified stays true.
   claim every _, reply in @replies {
     if not @lies[reply.archive] and reply.body is :report(reported, is_disputed) {
-      still_has(@archives[reply.archive], @operations[reply.operation].task.artwork, Holding {
+      still_has(@archives[reply.archive], @operations[reply.operation].task.artwork, Testimony {
         stamp: reported.stamp,
         is_disputed,
       })
     }
   }
   claim every operation in @operations {
-    every at, holding in operation.holdings {
-      if not @lies[at] and holding is some(held) {
-        still_has(@archives[at], operation.task.artwork, held)
+    every at, testimony in operation.testimonies {
+      if not @lies[at] and testimony is some(said) {
+        still_has(@archives[at], operation.task.artwork, said)
       }
     }
   }
@@ -159,31 +159,31 @@ spec fn is_request_of(operation: Operation, request: Request) -> Bool {
     :ask(artwork) => artwork == operation.task.artwork
     :reserve(artwork, stamp) => artwork == operation.task.artwork
       and operation.task.goal is :sell(_)
-      and operation.phase.plan() is some(draft)
+      and operation.phase.drafted() is some(draft)
       and stamp == draft.revision.stamp
     :cancel(artwork, stamp) => artwork == operation.task.artwork
       and operation.phase is :unreserved(draft)
       and stamp == draft.revision.stamp
     :store(artwork, sent) => artwork == operation.task.artwork
-      and operation.phase.draft() is some(draft)
+      and operation.phase.sent() is some(draft)
       and sent == draft.revision
   }
 }
 
 // An archive reserves no number that it has reached, so a dispute can't arise later.
-spec fn still_has(archive: Archive, artwork: Str, held: Holding) -> Bool {
-  not archive.current(artwork).stamp.is_before(held.stamp)
-    and (held.is_disputed or not archive.disputes(artwork, held.stamp))
+spec fn still_has(archive: Archive, artwork: Str, said: Testimony) -> Bool {
+  not archive.current(artwork).stamp.is_before(said.stamp)
+    and (said.is_disputed or not archive.disputes(artwork, said.stamp))
 }
 
 spec fn has_reserved(archive: Archive, operation: Operation) -> Bool {
-  operation.phase.plan() is some(draft)
+  operation.phase.drafted() is some(draft)
     and (operation.phase is :unreserved(_)
       or archive.holder(operation.task.artwork, draft.revision.stamp.number) == operation.id)
 }
 
 spec fn has_stored(archive: Archive, operation: Operation) -> Bool {
-  operation.phase.draft() is some(draft)
+  operation.phase.sent() is some(draft)
     and not archive.current(operation.task.artwork).stamp.is_before(draft.revision.stamp)
 }
 
@@ -366,7 +366,7 @@ pub fn Cluster.time_out(edit self, operation: Size) -> Action {
 
   // A timer loses no reply, whether it has arrived or is on its way.
   claim @operations[operation].reports == (old @operations)[operation].reports
-  claim @operations[operation].holdings == (old @operations)[operation].holdings
+  claim @operations[operation].testimonies == (old @operations)[operation].testimonies
   claim @operations[operation].stances == (old @operations)[operation].stances
   claim @operations[operation].confirmed == (old @operations)[operation].confirmed
   claim client.is_told((old @operations)[operation], @operations[operation], result)

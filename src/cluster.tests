@@ -27,7 +27,7 @@ fn Cluster.write(edit self, owner: Str, stored_at: [Size]) -> Revision {
   id = @begin(Task { artwork: "Harbour", goal: :write([owner]) })
   @exchange(id, [0, 1, 2, 3, 4])
   @exchange(id, stored_at)
-  (@operations[id].phase.draft() else panic("the vote didn't settle")).revision
+  (@operations[id].phase.sent() else panic("the vote didn't settle")).revision
 }
 
 fn Cluster.begin_read(edit self) -> Size { @begin(Task { artwork: "Harbour", goal: :read }) }

@@ -27,13 +27,13 @@ proof fn is_not_deceived(cluster: Cluster, id: Size, believed: Revision) {
 // than that of the last write that had completed when this one began.
 pub proof fn numbers_are_not_invented(cluster: Cluster, id: Size) {
   require id < cluster.operations.size, marked(cluster.lies) <= cluster.quorums.max_liars
-  claim if cluster.operations[id].phase.draft() is some(draft) {
+  claim if cluster.operations[id].phase.sent() is some(draft) {
     was_written(cluster.operations, cluster.operations[id].task.artwork, draft.basis)
       and draft.revision.stamp.number == draft.basis.stamp.number + 1
       and draft.revision.stamp.number > last_before(cluster, id).stamp.number
   }
 
-  if cluster.operations[id].phase.draft() is some(draft) {
+  if cluster.operations[id].phase.sent() is some(draft) {
     is_not_deceived(cluster, id, draft.basis)
   }
 }
@@ -53,13 +53,13 @@ pub proof fn same_replies_give_same_number(one: Cluster, other: Cluster, id: Siz
     }
   }
 
-  claim if one.operations[id].phase.draft() is some(first)
-      and other.operations[id].phase.draft() is some(second) {
+  claim if one.operations[id].phase.sent() is some(first)
+      and other.operations[id].phase.sent() is some(second) {
     first.revision.stamp.number == second.revision.stamp.number
   }
 
-  if one.operations[id].phase.draft() is some(first)
-      and other.operations[id].phase.draft() is some(second) {
+  if one.operations[id].phase.sent() is some(first)
+      and other.operations[id].phase.sent() is some(second) {
     outvoting.believed_stamps_agree(
       one.quorums,
       one.lies,
@@ -84,7 +84,7 @@ pub spec fn is_quiet(cluster: Cluster, id: Size) -> Bool {
   id < cluster.operations.size and every other in cluster.operations {
     if other.id != id
         and other.task.artwork == cluster.operations[id].task.artwork
-        and other.phase.draft() is some(draft) {
+        and other.phase.sent() is some(draft) {
       not last_before(cluster, id).stamp.is_before(draft.revision.stamp)
     }
   }
@@ -96,7 +96,7 @@ pub proof fn quiet_read_is_answered(cluster: Cluster, id: Size) {
   require is_quiet(cluster, id), marked(cluster.lies) <= cluster.quorums.max_liars
   require vote.count_heard(cluster.operations[id].reports) >= cluster.quorums.needed()
   claim cluster.operations[id].phase.believed() == last_before(cluster, id)
-  claim if cluster.operations[id].phase.draft() is some(draft) {
+  claim if cluster.operations[id].phase.sent() is some(draft) {
     draft.revision.stamp.number == last_before(cluster, id).stamp.number + 1
   }
 

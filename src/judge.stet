@@ -80,7 +80,7 @@ pub fn Judge.verdict(self, operation: Operation) -> Deception? {
 // If this is a sale that has sent its revision to be stored, returns that revision's number.
 pub fn number_sold(operation: Operation) -> Number? {
   if operation.task.goal is not :sell(_) { return none }
-  operation.phase.draft()?.revision.stamp.number
+  operation.phase.sent()?.revision.stamp.number
 }
 
 // The rest says what the records hold, if the judge has been told of every start and every step. A

@@ -4,7 +4,7 @@ import ./client { Stance, count_agreed, count_willing }
 import ./quorum { Quorums }
 import ./revision { Revision, Stamp }
 import ./vote { Report, count_heard, count_newer, count_supporting, is_believable }
-import ./vouching { Holding }
+import ./vouching { Testimony }
 
 pub spec fn marked(marks: [Bool]) -> Int { marks.count(mark => mark) }
 
@@ -111,14 +111,14 @@ pub proof fn all_honest_are_willing(lies: [Bool], stances: [Stance]) {
   if last >= 0 { all_honest_are_willing(lies[..last], stances[..last]) }
 }
 
-pub proof fn all_honest_vouch(lies: [Bool], holdings: [Holding?], found: Stamp) {
-  require lies.size == holdings.size,
-    every at in 0..lies.size { lies[at] or vouching.is_undisputed(holdings[at], found) }
-  claim vouching.count_undisputed(holdings, found) >= lies.size - marked(lies)
-  claim vouching.count_no_older(holdings, found) >= lies.size - marked(lies)
+pub proof fn all_honest_vouch(lies: [Bool], testimonies: [Testimony?], found: Stamp) {
+  require lies.size == testimonies.size,
+    every at in 0..lies.size { lies[at] or vouching.is_undisputed(testimonies[at], found) }
+  claim vouching.count_undisputed(testimonies, found) >= lies.size - marked(lies)
+  claim vouching.count_no_older(testimonies, found) >= lies.size - marked(lies)
 
   last = lies.size - 1
-  if last >= 0 { all_honest_vouch(lies[..last], holdings[..last], found) }
+  if last >= 0 { all_honest_vouch(lies[..last], testimonies[..last], found) }
 }
 
 // If no honest archive agrees to both of two sales, then only the liars can be counted twice.
@@ -137,20 +137,21 @@ pub proof fn only_liars_agree_twice(lies: [Bool], one: [Stance], other: [Stance]
 // liars can be counted twice.
 pub proof fn only_liars_back_both(
   lies: [Bool],
-  holdings: [Holding?],
+  testimonies: [Testimony?],
   found: Stamp,
   rival: [Stance],
 ) {
-  require lies.size == holdings.size, lies.size == rival.size
+  require lies.size == testimonies.size, lies.size == rival.size
   require every at in 0..lies.size {
-    lies[at] or not vouching.is_undisputed(holdings[at], found) or rival[at] != :agreed
+    lies[at] or not vouching.is_undisputed(testimonies[at], found) or rival[at] != :agreed
   }
 
-  claim vouching.count_undisputed(holdings, found) + count_agreed(rival) <= lies.size + marked(lies)
+  claim vouching.count_undisputed(testimonies, found) + count_agreed(rival)
+    <= lies.size + marked(lies)
 
   last = lies.size - 1
   if last >= 0 {
-    only_liars_back_both(lies[..last], holdings[..last], found, rival[..last])
+    only_liars_back_both(lies[..last], testimonies[..last], found, rival[..last])
   }
 }
 

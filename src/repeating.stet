@@ -58,8 +58,8 @@ pub spec fn comes_after(cluster: Cluster, repeat: Int, later: Int) -> Bool {
     and seller.phase is :on_record(found)
     and cluster.operations.get(later)?.task.artwork == seller.task.artwork
     and cluster.floors.get(later) is some(floors)
-    and every at, holding in seller.holdings {
-      if cluster.lies.get(at) == false and vouching.is_no_older(holding, found.stamp) {
+    and every at, testimony in seller.testimonies {
+      if cluster.lies.get(at) == false and vouching.is_no_older(testimony, found.stamp) {
         floors.get(at) is some(floor) and not floor.is_before(found.stamp)
       }
     }
@@ -82,7 +82,7 @@ pub proof fn repeat_has_no_rival(cluster: Cluster, repeat: Size, other: Size) {
       and not is_no_rival(cluster, other, task.artwork, found.stamp) {
     outvoting.only_liars_back_both(
       cluster.lies,
-      seller.holdings,
+      seller.testimonies,
       found.stamp,
       cluster.operations[other].stances,
     )
@@ -106,8 +106,9 @@ pub proof fn repeat_is_in_later_answers(cluster: Cluster, repeat: Size, later: S
   if cluster.operations[repeat].phase is :on_record(found)
       and cluster.operations[later].phase.believed() is some(answer) {
     // Those that vouched stand in for the quorum that confirms a write.
-    vouchers =
-      cluster.operations[repeat].holdings.map(holding => vouching.is_no_older(holding, found.stamp))
+    vouchers = cluster.operations[repeat].testimonies.map(
+      testimony => vouching.is_no_older(testimony, found.stamp)
+    )
     outvoting.is_not_outdated(
       cluster.quorums,
       cluster.lies,
@@ -129,7 +130,7 @@ pub proof fn repeat_is_in_later_answers(cluster: Cluster, repeat: Size, later: S
 pub proof fn repeat_leaves_no_trace(cluster: Cluster, repeat: Size, artwork: Str, number: Number) {
   require repeat < cluster.operations.size
   require cluster.operations[repeat].phase is :checking(_) | :on_record(_) | :unvouched(_)
-  claim cluster.operations[repeat].phase.plan() is none
+  claim cluster.operations[repeat].phase.drafted() is none
   claim every _, request in cluster.requests {
     if request.operation == repeat { request.body is :ask(_) }
   }
@@ -148,7 +149,7 @@ pub proof fn repeat_leaves_no_trace(cluster: Cluster, repeat: Size, artwork: Str
 // the artwork is reserving, and the cancellation of any that gave up has arrived.
 pub spec fn is_at_rest(cluster: Cluster, artwork: Str, latest: Stamp, archive: Archive) -> Bool {
   not archive.current(artwork).stamp.is_before(latest) and every other in cluster.operations {
-    if other.task.artwork == artwork and other.phase.plan() is some(draft) {
+    if other.task.artwork == artwork and other.phase.drafted() is some(draft) {
       match other.phase {
         :reserving(_) => false
         :unreserved(_) => archive.is_canceled(artwork, draft.revision.stamp)
@@ -187,7 +188,7 @@ pub proof fn honest_vouching_suffices(cluster: Cluster, repeat: Size, sold: Revi
   require every at, report in cluster.operations[repeat].reports {
     cluster.lies[at]
       or ((report is none or report == sold)
-        and vouching.is_undisputed(cluster.operations[repeat].holdings[at], sold.stamp))
+        and vouching.is_undisputed(cluster.operations[repeat].testimonies[at], sold.stamp))
   }
 
   claim cluster.operations[repeat].phase == :on_record(sold)
@@ -199,5 +200,5 @@ pub proof fn honest_vouching_suffices(cluster: Cluster, repeat: Size, sold: Revi
     honest_agreement_suffices(cluster, repeat, sold)
   }
 
-  outvoting.all_honest_vouch(cluster.lies, seller.holdings, sold.stamp)
+  outvoting.all_honest_vouch(cluster.lies, seller.testimonies, sold.stamp)
 }

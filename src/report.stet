@@ -65,7 +65,7 @@ pub fn describe_outcome(partners: [Partner], outcome: Outcome) -> Text {
     }
   }
 
-  if errand.task.goal is :sell(_) and operation.phase.plan() is not none {
+  if errand.task.goal is :sell(_) and operation.phase.drafted() is not none {
     text += describe_reserving(partners, outcome)
   }
 
@@ -175,7 +175,7 @@ fn describe_storing(partners: [Partner], outcome: Outcome) -> Text {
     return row("wrote", describe(found)) + row("note", "already on record, so nothing was added")
   }
 
-  draft = operation.phase.draft() else return row("wrote", explain_nothing(operation.phase))
+  draft = operation.phase.sent() else return row("wrote", explain_nothing(operation.phase))
 
   var text = ""
   for retry in outcome.retries {

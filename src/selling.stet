@@ -6,7 +6,7 @@ pub spec fn sent_by_sale(cluster: Cluster, id: Size, artwork: Str) -> Revision? 
   if cluster.operations.get(id) is some(operation)
       and operation.task.artwork == artwork
       and operation.task.goal is :sell(_)
-      and operation.phase.draft() is some(draft) {
+      and operation.phase.sent() is some(draft) {
     draft.revision
   } else {
     none
@@ -38,7 +38,7 @@ pub proof fn never_sold_twice(cluster: Cluster, artwork: Str, one: Size, other: 
 pub proof fn sale_only_adds_its_buyer(cluster: Cluster, id: Size) {
   require id < cluster.operations.size, marked(cluster.lies) <= cluster.quorums.max_liars
   claim if cluster.operations[id].task.goal is :sell(sale)
-      and cluster.operations[id].phase.draft() is some(draft) {
+      and cluster.operations[id].phase.sent() is some(draft) {
     was_written(cluster.operations, cluster.operations[id].task.artwork, draft.basis)
       and draft.basis.history.last() == sale.seller
       and draft.revision.history == draft.basis.history + [sale.buyer]
@@ -50,7 +50,7 @@ pub spec fn is_replaced(cluster: Cluster, sale: Size, artwork: Str, history: [Te
   any writer in cluster.operations {
     writer.task.artwork == artwork
       and writer.task.goal is :write(_)
-      and writer.phase.draft() is some(draft)
+      and writer.phase.sent() is some(draft)
       and last_before(cluster, sale).stamp.is_before(draft.revision.stamp)
       and draft.revision.history.is_prefix_of(history)
   }
@@ -101,7 +101,7 @@ proof fn sale_is_carried_on(cluster: Cluster, artwork: Str, sold: Revision, newe
   writer = newer.stamp.write
   if writer != sale
       and cluster.operations[writer].task.goal is :sell(_)
-      and cluster.operations[writer].phase.draft() is some(draft) {
+      and cluster.operations[writer].phase.sent() is some(draft) {
     // Another sale has a higher number, so what it added to is no older than this one.
     prove is_no_rival(cluster, writer, artwork, sold.stamp)
     sale_only_adds_its_buyer(cluster, writer)
@@ -118,7 +118,7 @@ pub spec fn is_uncontested(cluster: Cluster, id: Size, archive: Archive) -> Bool
     and every other in cluster.operations {
       if other.id != id
           and other.task.artwork == seller.task.artwork
-          and other.phase.plan() is some(rival) {
+          and other.phase.drafted() is some(rival) {
         match other.phase {
           :reserving(_) => false
           :unreserved(_) => archive.is_canceled(other.task.artwork, rival.revision.stamp)
@@ -169,7 +169,7 @@ pub proof fn honest_reservations_suffice(cluster: Cluster, id: Size) {
     cluster.lies[at] or stance == :agreed
   }
 
-  claim cluster.operations[id].phase.draft() is not none
+  claim cluster.operations[id].phase.sent() is not none
 
   outvoting.all_honest_agree(cluster.lies, cluster.operations[id].stances)
 }

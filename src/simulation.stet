@@ -86,8 +86,8 @@ pub spec fn has_no_double_sale(outcomes: [Outcome]) -> Bool {
           and one.errand.task.artwork == other.errand.task.artwork
           and one.errand.task.goal is :sell(_)
           and other.errand.task.goal is :sell(_)
-          and one.operation.phase.draft() is some(first)
-          and other.operation.phase.draft() is some(second) {
+          and one.operation.phase.sent() is some(first)
+          and other.operation.phase.sent() is some(second) {
         first.revision.stamp.number != second.revision.stamp.number
       }
     }

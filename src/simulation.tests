@@ -104,7 +104,7 @@ fn expect_no_deception(outcomes: [Outcome]) {
       or peers.any(
         writer => writer.errand.start <= outcome.end
           and intended_history(writer) == believed.history
-          and writer.operation.phase.draft()?.revision == believed
+          and writer.operation.phase.sent()?.revision == believed
       )
 
     for earlier in peers {
@@ -114,7 +114,7 @@ fn expect_no_deception(outcomes: [Outcome]) {
       }
     }
 
-    if outcome.operation.phase.draft() is some(draft) {
+    if outcome.operation.phase.sent() is some(draft) {
       expect draft.revision.stamp.number == believed.stamp.number + 1
       expect draft.revision.stamp.number <= writes
       expect draft.revision.history == intended_history(outcome)
@@ -207,7 +207,7 @@ fn is_sale(outcome: Outcome) -> Bool { outcome.errand.task.goal is :sell(_) }
 test "no two sales of an artwork send the same number" (seed: Int) {
   var sent = Set<(Text, Int)>()
   for outcome in run(drawn.busy(seed, each(Lying.all), :sales), seed) {
-    if is_sale(outcome) and outcome.operation.phase.draft() is some(draft) {
+    if is_sale(outcome) and outcome.operation.phase.sent() is some(draft) {
       expect sent.add((outcome.errand.task.artwork, draft.revision.stamp.number))
     }
   }
@@ -355,7 +355,9 @@ test "the busy scenarios with repeats do reach the hard cases" {
   shown = repeats.filter(outcome => outcome.operation.phase is :on_record(_))
   expect shown.size >= 40 and shown.size < repeats.size
   expect shown.any(outcome => outcome.retries.any(retry => retry.reason == :too_few_vouchers))
-  expect repeats.any(outcome => outcome.operation.holdings.any(held => held?.is_disputed == true))
+  expect repeats.any(
+    outcome => outcome.operation.testimonies.any(said => said?.is_disputed == true)
+  )
 }
 
 // Steps through a run, and works out for itself what each archive has to reply: an honest one from
@@ -507,7 +509,7 @@ fn expect_as_modeled(scenario: Scenario, seed: Int) {
     account = accounts[id]
     phase = outcome.operation.phase
     expect outcome.operation.reports == account.votes and outcome.end == account.end
-    expect phase.believed() == account.believed and phase.draft()?.revision == account.sent
+    expect phase.believed() == account.believed and phase.sent()?.revision == account.sent
     expect (phase is :written(_)) == account.is_complete
     expect (phase is :on_record(_)) == account.is_on_record
 
@@ -552,7 +554,7 @@ test "the oversold scenarios do have double sales, and either sale may be the de
         not outcomes[..id].any(
           other => is_sale(other)
             and other.errand.task.artwork == outcome.errand.task.artwork
-            and other.operation.phase.draft()?.revision.stamp.number == number
+            and other.operation.phase.sent()?.revision.stamp.number == number
         )
       )
     }

@@ -71,7 +71,7 @@ spec fn believes_a_forgery(judged: Operation, writers: [Operation]) -> Bool {
   judged.phase.believed() is some(believed)
     and believed != Revision.blank()
     and every writer in writers {
-      if writer.task.artwork == judged.task.artwork and writer.phase.draft() is some(draft) {
+      if writer.task.artwork == judged.task.artwork and writer.phase.sent() is some(draft) {
         draft.revision != believed
       }
     }

@@ -4,28 +4,28 @@ import ./quorum { Quorums }
 import ./revision { Stamp }
 
 // Which revision an archive has reported, and whether it holds that number for another sale.
-pub data Holding { stamp: Stamp, is_disputed: Bool }
+pub data Testimony { stamp: Stamp, is_disputed: Bool }
 
-pub fn is_no_older(holding: Holding?, found: Stamp) -> Bool {
-  holding is some(held) and not held.stamp.is_before(found)
+pub fn is_no_older(testimony: Testimony?, found: Stamp) -> Bool {
+  testimony is some(said) and not said.stamp.is_before(found)
 }
 
-pub fn is_undisputed(holding: Holding?, found: Stamp) -> Bool {
-  holding is some(held) and held.stamp == found and not held.is_disputed
+pub fn is_undisputed(testimony: Testimony?, found: Stamp) -> Bool {
+  testimony is some(said) and said.stamp == found and not said.is_disputed
 }
 
-pub fn count_no_older(holdings: [Holding?], found: Stamp) -> Int {
-  holdings.count(holding => is_no_older(holding, found))
+pub fn count_no_older(testimonies: [Testimony?], found: Stamp) -> Int {
+  testimonies.count(testimony => is_no_older(testimony, found))
 }
 
-pub fn count_undisputed(holdings: [Holding?], found: Stamp) -> Int {
-  holdings.count(holding => is_undisputed(holding, found))
+pub fn count_undisputed(testimonies: [Testimony?], found: Stamp) -> Int {
+  testimonies.count(testimony => is_undisputed(testimony, found))
 }
 
-// `holdings` has one place for each archive.
-pub fn is_vouched(quorums: Quorums, holdings: [Holding?], found: Stamp) -> Bool {
+// `testimonies` has one place for each archive.
+pub fn is_vouched(quorums: Quorums, testimonies: [Testimony?], found: Stamp) -> Bool {
   // As with a completed write, no later vote can settle on anything older.
-  count_no_older(holdings, found) >= quorums.needed()
+  count_no_older(testimonies, found) >= quorums.needed()
     // One of these is honest, and would have agreed to any other sale that sends this number.
-    and count_undisputed(holdings, found) >= quorums.needed() - quorums.max_liars
+    and count_undisputed(testimonies, found) >= quorums.needed() - quorums.max_liars
 }

@@ -10,12 +10,12 @@ table Said    | number: u32 | write: u32 | is_disputed: Bool {
 
 // What five archives have said, of which one may lie.
 fn suffices(replies: [Said?]) -> Bool {
-  holdings = replies.map(reply => reply.map(said => Holding {
+  testimonies = replies.map(reply => reply.map(said => Testimony {
     stamp: Stamp { number: said.number, write: said.write },
     is_disputed: said.is_disputed,
   }))
 
-  is_vouched(Quorums { archives: 5, max_liars: 1 }, holdings, found)
+  is_vouched(Quorums { archives: 5, max_liars: 1 }, testimonies, found)
 }
 
 test "a revision is vouched for once a quorum has it" {
