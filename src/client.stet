@@ -300,53 +300,111 @@ pub fn Operation.receive(edit self, archive: Size, take reply: Reply) -> Action 
   match take reply {
     :report(reported, is_disputed) => {
       testimony = Testimony { stamp: reported.stamp, is_disputed }
-      match @phase {
-        :asking => {
-          if @task.goal is :sell(_) { @testimonies[archive] = testimony }
-          @reports[archive] = reported
-          believed = vote.decide(@quorums, @reports) else return :wait
-          @phase = after_vote(@id, @task.goal, believed)
-        }
-        :checking(found) => {
-          if vouching.is_undisputed(@testimonies[archive], found.stamp) { return :wait }
-          @testimonies[archive] = testimony
-        }
-        else => return :wait
+      if @phase is :asking {
+        @hear_vote(archive, reported, testimony)
+      } else {
+        @hear_voucher(archive, testimony)
       }
-
-      // Checking goes on in the same rounds as the vote, since it asks the same thing.
-      if @phase is :checking(found) {
-        if not vouching.is_vouched(@quorums, @testimonies, found.stamp) { return :wait }
-        @phase = :on_record(found)
-      }
-
-      @round = 1
-      if @phase is :reserving(_) | :storing(_) { :send } else { :finish }
     }
-    :agreed => {
-      :reserving(draft) = @phase else return :wait
-      @stances[archive] = :agreed
-      if count_agreed(@stances) < @quorums.needed() { return :wait }
-      @phase = :storing(draft)
+    :agreed => @hear_agreement(archive)
+    :refused => @hear_refusal(archive)
+    :stored => @hear_confirmation(archive)
+  }
+}
+
+// Every operation begins with a vote.
+fn Operation.hear_vote(
+  edit self,
+  archive: Size,
+  take reported: Revision,
+  testimony: Testimony,
+) -> Action {
+  require archive < @quorums.archives, @phase is :asking
+
+  // A sale may turn out to be a repeat, and then these same replies count toward vouching for it.
+  if @task.goal is :sell(_) { @testimonies[archive] = testimony }
+  @reports[archive] = reported
+  believed = vote.decide(@quorums, @reports) else return :wait
+  @phase = after_vote(@id, @task.goal, believed)
+  match @phase {
+    // Checking goes on in the same rounds as the vote, since it asks the same thing.
+    :checking(_) => finish_if_vouched(edit @phase, @quorums, @testimonies)
+    :reserving(_) | :storing(_) => {
       @round = 1
       :send
     }
-    :refused => {
-      :reserving(draft) = @phase else return :wait
-      if @stances[archive] == :agreed { return :wait }
-      @stances[archive] = :refused
-      if count_willing(@stances) >= @quorums.needed() { return :wait }
-      @phase = :unreserved(draft)
-      :cancel
-    }
-    :stored => {
-      :storing(draft) = @phase else return :wait
-      @confirmed[archive] = true
-      if @confirmed.count(has => has) < @quorums.needed() { return :wait }
-      @phase = :written(draft)
-      :finish
-    }
+    else => :finish
   }
+}
+
+fn after_vote(id: Size, goal: Goal, believed: Revision) -> Phase {
+  match goal {
+    :read => :answered(believed)
+    _ if believed.stamp.number == Int.max_value() => :out_of_numbers(believed)
+    :write(history) => :storing(next_draft(id, believed, history))
+    :sell(sale) if believed.history.ends_with([sale.seller, sale.buyer]) => :checking(believed)
+    :sell(sale) if believed.history.last() != sale.seller => :not_the_owner(believed)
+    :sell(sale) => :reserving(next_draft(id, believed, believed.history + [sale.buyer]))
+  }
+}
+
+fn next_draft(id: Size, basis: Revision, take history: History) -> Draft {
+  require basis.stamp.number < Int.max_value()
+
+  stamp = Stamp { number: basis.stamp.number + 1, write: id }
+  Draft { basis, revision: Revision { stamp, history } }
+}
+
+// After its vote, a repeat only waits for a quorum to vouch for the revision that it found.
+fn Operation.hear_voucher(edit self, archive: Size, testimony: Testimony) -> Action {
+  require archive < @quorums.archives
+
+  :checking(found) = @phase else return :wait
+  if vouching.is_undisputed(@testimonies[archive], found.stamp) { return :wait }
+  @testimonies[archive] = testimony
+  finish_if_vouched(edit @phase, @quorums, @testimonies)
+}
+
+fn finish_if_vouched(edit phase: Phase, quorums: Quorums, testimonies: [Testimony?]) -> Action {
+  :checking(found) = phase else return :wait
+  if not vouching.is_vouched(quorums, testimonies, found.stamp) { return :wait }
+  phase = :on_record(found)
+  :finish
+}
+
+// Any other sale has a quorum reserve its number, and then stores.
+fn Operation.hear_agreement(edit self, archive: Size) -> Action {
+  require archive < @quorums.archives
+
+  :reserving(draft) = @phase else return :wait
+  @stances[archive] = :agreed
+  if count_agreed(@stances) < @quorums.needed() { return :wait }
+  @phase = :storing(draft)
+  @round = 1
+  :send
+}
+
+// It gives up as soon as a quorum can no longer agree.
+fn Operation.hear_refusal(edit self, archive: Size) -> Action {
+  require archive < @quorums.archives
+
+  :reserving(draft) = @phase else return :wait
+  if @stances[archive] == :agreed { return :wait }
+  @stances[archive] = :refused
+  if count_willing(@stances) >= @quorums.needed() { return :wait }
+  @phase = :unreserved(draft)
+  :cancel
+}
+
+// A write or a sale ends when a quorum has stored its revision.
+fn Operation.hear_confirmation(edit self, archive: Size) -> Action {
+  require archive < @quorums.archives
+
+  :storing(draft) = @phase else return :wait
+  @confirmed[archive] = true
+  if @confirmed.count(has => has) < @quorums.needed() { return :wait }
+  @phase = :written(draft)
+  :finish
 }
 
 // The replies haven't sufficed, so the client tries again or gives up.
@@ -375,24 +433,6 @@ pub fn Operation.time_out(edit self) -> Action {
 
   @phase = given_up
   if @phase is :unreserved(_) { :cancel } else { :finish }
-}
-
-fn after_vote(id: Size, goal: Goal, believed: Revision) -> Phase {
-  history: History = match goal {
-    :read => return :answered(believed)
-    :write(given) => given
-    :sell(sale) => believed.history + [sale.buyer]
-  }
-
-  number = believed.stamp.number.checked_add(1) else return :out_of_numbers(believed)
-  draft = Draft {
-    basis: believed,
-    revision: Revision { stamp: Stamp { number, write: id }, history },
-  }
-
-  :sell(sale) = goal else return :storing(draft)
-  if believed.history.ends_with([sale.seller, sale.buyer]) { return :checking(believed) }
-  if believed.history.last() == sale.seller { :reserving(draft) } else { :not_the_owner(believed) }
 }
 
 // Whether a client sent this very revision to be stored for this artwork, or it's the blank record.
