@@ -33,50 +33,9 @@ type Parser {
 }
 
 fn Parser.read_line(edit self, number: Int, line: Str) {
-  // Comments are checked too, since what follows the break may be an instruction.
-  if unicode.trim(line).chars.any(is_line_break) { fail control_character() }
-
   plain = normalize(line)
-  words = plain.words().list()
-  if words.is_empty() or words[0].starts_with("#") { return }
-  if line.chars.any(is_invisible) {
-    fail Problem { message: "the line has an invisible character" }
-  }
-
-  if has_remark(line) {
-    fail Problem { message: "a comment needs a line of its own" }
-  }
-
-  if words.any(word => word.chars.any(c => c.is_unsafe_to_print())) { fail control_character() }
-
-  if words[0] == "archives" { return @read_archives(words[1..]) }
-  if @partners.is_empty() { fail expected("archives NAME...") }
-  match words {
-    ["tolerate", count] => set_once(edit @max_liars, u32(whole_number(count, 0)), "tolerate")
-    ["timeout", ms] => set_once(edit @timeout, u32(whole_number(ms, 1)), "timeout")
-    ["rounds", count] =>
-      set_once(edit @max_rounds, u32(whole_number(count, 1, client.most_rounds)), "rounds")
-    ["liar", name, _, ..] => @read_lie(name, words[2..])
-    ["delay", range, ..] => @delays.push((number, read_delay(range, words[2..])))
-    ["at", start, researcher, verb, _, ..] => {
-      if @is_archive(researcher) {
-        fail Problem { message: "{researcher} is an archive, not a researcher" }
-      }
-
-      _ = @researchers.add(researcher)
-      @errands.push(Errand {
-        start: u32(whole_number(start, 0)),
-        researcher,
-        task: read_task(verb, words[4..].join(" ")),
-      })
-    }
-    else => fail expected(usage(words[0]))
-  }
-}
-
-// An editor may begin a new line at any of these, though only LF ends one here.
-fn is_line_break(c: Char) -> Bool {
-  c is '\r' | '\u{b}' | '\u{c}' | '\u{85}' | '\u{2028}' | '\u{2029}'
+  words = screen(plain) else return
+  @read_instruction(number, words)
 }
 
 // Composes accents, and makes every kind of space a plain one. This has to come before a line is
@@ -85,19 +44,67 @@ fn normalize(line: Str) -> Text {
   unicode.nfc(unicode.split_where(line, c => unicode.category(c) == :space_separator).join(" "))
 }
 
+// Returns an instruction's words, or none for a blank line or a comment. It refuses a line that may
+// not say what it seems to. The order of these checks decides which fault is reported.
+fn screen(line: Str) -> List<Str>? {
+  // This drops line breaks at the ends too, so a # that only one of those sets off is still alone.
+  content = unicode.trim(line)
+
+  // Even a comment is refused for this, since what follows the break may be an instruction. It may
+  // hold anything else.
+  if content.chars.any(is_line_break) { fail control_character() }
+  if line.trim_start().bytes.first() is none | some('#') { return none }
+
+  // An invisible character beside a # would hide a remark from the next check.
+  if content.chars.any(is_invisible) {
+    fail Problem { message: "the line has an invisible character" }
+  }
+
+  words = content.words().list()
+  if has_remark(words) {
+    fail Problem { message: "a comment needs a line of its own" }
+  }
+
+  // This is last, since one in a remark is fine once that has a line of its own. It looks at the
+  // whole line, so that trimming can't hide one.
+  if line.chars.any(is_control) { fail control_character() }
+  words
+}
+
+// An editor may begin a new line at any of these, though only LF ends one here.
+fn is_line_break(c: Char) -> Bool {
+  c is '\r' | '\u{b}' | '\u{c}' | '\u{85}' | '\u{2028}' | '\u{2029}'
+}
+
 // The joiners U+200C and U+200D aren't among these, since some scripts spell names with them.
 fn is_invisible(c: Char) -> Bool { c is '\u{200b}' | '\u{2060}' | '\u{feff}' }
 
-// A title or an owner may have a word such as "#2", but an archive's name may not. Any kind of
-// space counts here, since a # beside a no-break space looks just as alone.
-fn has_remark(instruction: Str) -> Bool {
-  if not instruction.has('#') { return false }
-  words = unicode.words(instruction)
+// A tab, CR or FF parts words as a space does, so it's never printed.
+fn is_control(c: Char) -> Bool { c.is_unsafe_to_print() and c is not '\t' | '\r' | '\u{c}' }
+
+// A title or an owner may have a word such as "#2", but an archive's name may not.
+fn has_remark(words: [Str]) -> Bool {
   words.any(word => word.bytes.all(byte => byte == '#'))
     or (words.first() == "archives" and words.any(word => word.starts_with("#")))
 }
 
-table usage(keyword: Str) -> Str {
+fn Parser.read_instruction(edit self, line_number: Int, words: [Str]) {
+  match words {
+    ["archives", ..] => @read_archives(words[1..])
+    _ if @partners.is_empty() => fail expected("archives NAME...")
+    ["tolerate", count] => set_once(edit @max_liars, u32(whole_number(count, 0)), "tolerate")
+    ["timeout", ms] => set_once(edit @timeout, u32(whole_number(ms, 1)), "timeout")
+    ["rounds", count] =>
+      set_once(edit @max_rounds, u32(whole_number(count, 1, client.most_rounds)), "rounds")
+    ["liar", name, _, ..] => @read_lie(name, words[2..])
+    ["delay", range, ..] => @delays.push((line_number, read_delay(range, words[2..])))
+    ["at", start, researcher, verb, _, ..] =>
+      @read_errand(start, researcher, verb, words[4..].join(" "))
+    else => fail expected(usage(words.first()))
+  }
+}
+
+table usage(keyword: Str?) -> Str {
   "tolerate" => "tolerate COUNT"
   "timeout"  => "timeout MS"
   "rounds"   => "rounds COUNT"
@@ -163,36 +170,55 @@ fn read_delay(range: Str, parties: [Str]) -> DelayRule {
   }
 }
 
+fn Parser.read_errand(edit self, start: Str, researcher: Str, verb: Str, rest: Str) {
+  if @is_archive(researcher) {
+    fail Problem { message: "{researcher} is an archive, not a researcher" }
+  }
+
+  _ = @researchers.add(researcher)
+  @errands.push(Errand {
+    start: u32(whole_number(start, 0)),
+    researcher,
+    task: read_task(verb, rest),
+  })
+}
+
 fn read_task(verb: Str, rest: Str) -> Task {
   // There would be no telling which of them ends the title.
   if rest.count("=") > 1 {
     fail Problem { message: "a title or an owner can't contain =" }
   }
 
-  (title, owners) = rest.cut('=')
-  names: List<Text> = match (verb, owners) {
-    ("reads", none) => []
-    ("writes" | "sells", some(listed)) => read_owners(listed)
+  match (verb, rest.cut('=')) {
+    ("reads", (title, none)) => Task { artwork: read_title(title), goal: :read }
+    ("writes", (title, some(listed))) => {
+      (artwork, owners) = read_title_and_owners(title, listed)
+      Task { artwork, goal: :write(owners) }
+    }
+    ("sells", (title, some(listed))) => {
+      (artwork, owners) = read_title_and_owners(title, listed)
+      Task { artwork, goal: :sell(read_sale(owners)) }
+    }
     else => fail expected(usage("at"))
   }
-
-  if title.is_blank() { fail Problem { message: "the artwork has no title" } }
-  if names.any(owner => owner.is_empty()) { fail Problem { message: "an owner has no name" } }
-  goal: Goal = match verb {
-    "reads" => :read
-    "writes" => :write(names)
-    else => :sell(read_sale(names))
-  }
-
-  Task { artwork: title.trim(), goal }
 }
 
-fn read_owners(listed: Str) -> List<Text> {
+fn read_title(title: Str) -> Text {
+  if title.is_blank() { fail Problem { message: "the artwork has no title" } }
+  title.trim()
+}
+
+// These are read together, since a missing title is reported after an arrow, but before a missing
+// name.
+fn read_title_and_owners(title: Str, listed: Str) -> (Text, List<Text>) {
   if listed.contains("->") or listed.contains("→") {
     fail Problem { message: "owners are separated by >, not by an arrow" }
   }
 
-  listed.split('>').map(owner => "{owner.trim()}")
+  artwork = read_title(title)
+  owners = listed.split('>').map(owner => "{owner.trim()}")
+  if owners.any(owner => owner.is_empty()) { fail Problem { message: "an owner has no name" } }
+  (artwork, owners)
 }
 
 fn read_sale(owners: [Text]) -> Sale {

@@ -100,6 +100,19 @@ test complaint_about_line {
   "rounds 2 #\t\r timeout 9"       => "3: the line has a control character"
 }
 
+test "a line with two faults is refused for the one that's checked first" {
+  (line, message) = each(
+    ("rounds\u{200b} 2\r9", "the line has a control character"),
+    ("rounds 2\u{200b} # two", "the line has an invisible character"),
+    ("rounds 2\u{1b} # two", "a comment needs a line of its own"),
+    ("\u{2028}# sold", "a comment needs a line of its own"),
+    ("at x A reads Dusk", "A is an archive, not a researcher"),
+    ("at 0 Ann writes = Aelst -> Moreau", "owners are separated by >, not by an arrow"),
+    ("at 0 Ann sells = Aelst >", "the artwork has no title"),
+  )
+  expect complaint_about_line(line) == "3: {message}"
+}
+
 fn complaint_about_sale(rest: Str) -> Text { complaint_about_line("at 0 Ann sells {rest}") }
 
 const not_two = "3: a sale names two different owners, as in SELLER > BUYER"
