@@ -1,10 +1,10 @@
 // What the command prints: each answer, with its supporters and dissenters.
-import ./client { Goal, Phase }
+import ./client { Goal, Operation, Phase, Stance }
 import ./judge { Deception }
 import ./liar { Conduct }
 import ./revision { Number, Revision }
 import ./scenario { Partner, Scenario }
-import ./simulation { Outcome }
+import ./simulation { Outcome, Retry }
 import ./vote { Report }
 
 pub fn describe_setup(scenario: Scenario) -> Text {
@@ -35,42 +35,66 @@ fn describe_conduct(conduct: Conduct) -> Text {
   lies.join(" and ") + if conduct.is_erratic { ", erratically" } else { "" }
 }
 
+// A block's rows follow the client's steps, and each step begins with its retries.
 pub fn describe_outcome(partners: [Partner], outcome: Outcome) -> Text {
   require partners.size == outcome.operation.quorums.archives
 
   errand = outcome.errand
+  goal = errand.task.goal
   operation = outcome.operation
-  var text = "{errand.researcher} {verb(errand.task.goal)} {errand.task.artwork} ({errand.start} to {outcome.end} ms)\n"
-  if errand.task.goal is :sell(sale) { text += row("sale", "{sale.seller} > {sale.buyer}") }
-  for retry in outcome.retries {
-    match retry.reason {
-      :too_few_replies(heard) =>
-        text += row("read again", "at {retry.time} ms, as only {heard} had replied")
-      :split_vote => text += row("read again", "at {retry.time} ms, as the replies settled nothing")
-      // These come after the vote.
-      :too_few_vouchers | :too_few_reservations(_) | :too_few_confirmations(_) => {}
-    }
-  }
-
   believed = operation.phase.believed()
-  text += row(
-    if errand.task.goal is :read { "answer" } else { "found" },
-    if believed is some(known) { describe(known) } else { "cannot tell" },
-  )
+  retries = describe_retries(outcome.retries)
+
+  var text =
+    "{errand.researcher} {verb(goal)} {errand.task.artwork} ({errand.start} to {outcome.end} ms)\n"
+  if goal is :sell(sale) { text += row("sale", "{sale.seller} > {sale.buyer}") }
+
+  text += retries.asking
+  text += describe_belief(goal, believed)
   text += describe_vote(partners, operation.reports, believed)
   if outcome.deception is some(deception) { text += row("DECEIVED", explain(deception)) }
-  for retry in outcome.retries {
-    if retry.reason == :too_few_vouchers {
-      text += row("read again", "at {retry.time} ms, as too few had vouched for it")
+
+  text += retries.checking
+
+  text += retries.reserving
+  if goal is :sell(_) and operation.phase.drafted() is not none {
+    text += describe_reservations(partners, operation.stances)
+  }
+
+  text += retries.storing
+  if goal is not :read { text += describe_ending(partners, operation) }
+  text
+}
+
+// The rows that show a client's retries, by the phase that it was in.
+data RetryRows { asking: Text = "", checking: Text = "", reserving: Text = "", storing: Text = "" }
+
+fn describe_retries(retries: [Retry]) -> RetryRows {
+  var rows = RetryRows {}
+  for retry in retries {
+    time = retry.time
+    match retry.reason {
+      :too_few_replies(count) =>
+        rows.asking += row("read again", "at {time} ms, as only {count} had replied")
+      :split_vote =>
+        rows.asking += row("read again", "at {time} ms, as the replies settled nothing")
+      :too_few_vouchers =>
+        rows.checking += row("read again", "at {time} ms, as too few had vouched for it")
+      :too_few_reservations(count) =>
+        rows.reserving += row("retried", "at {time} ms, as only {count} had reserved")
+      :too_few_confirmations(count) =>
+        rows.storing += row("sent again", "at {time} ms, as only {count} had confirmed")
     }
   }
 
-  if errand.task.goal is :sell(_) and operation.phase.drafted() is not none {
-    text += describe_reserving(partners, outcome)
-  }
+  rows
+}
 
-  if errand.task.goal is not :read { text += describe_storing(partners, outcome) }
-  text
+fn describe_belief(goal: Goal, believed: Revision?) -> Text {
+  row(
+    if goal is :read { "answer" } else { "found" },
+    if believed is some(known) { describe(known) } else { "cannot tell" },
+  )
 }
 
 table verb(goal: Goal) -> Str {
@@ -143,18 +167,11 @@ table ordinal_suffix(tens: Int, ones: Int) -> Str {
   _ | _ => "th"
 }
 
-fn describe_reserving(partners: [Partner], outcome: Outcome) -> Text {
-  require partners.size == outcome.operation.quorums.archives
-
-  var text = ""
-  for retry in outcome.retries {
-    if retry.reason is :too_few_reservations(count) {
-      text += row("retried", "at {retry.time} ms, as only {count} had reserved")
-    }
-  }
+fn describe_reservations(partners: [Partner], stances: [Stance]) -> Text {
+  require partners.size == stances.size
 
   var reservers = List<Text>(), refusers = List<Text>()
-  for at, stance in outcome.operation.stances {
+  for at, stance in stances {
     match stance {
       :agreed => reservers.push(partners[at].name)
       :refused => refusers.push(partners[at].name)
@@ -162,40 +179,40 @@ fn describe_reserving(partners: [Partner], outcome: Outcome) -> Text {
     }
   }
 
-  text += row("reserved", list(reservers))
+  var text = row("reserved", list(reservers))
   if not refusers.is_empty() { text += row("refused", list(refusers)) }
   text
 }
 
-fn describe_storing(partners: [Partner], outcome: Outcome) -> Text {
-  require partners.size == outcome.operation.quorums.archives
+// What came of a write or a sale.
+fn describe_ending(partners: [Partner], operation: Operation) -> Text {
+  require partners.size == operation.quorums.archives
 
-  operation = outcome.operation
-  if operation.phase is :on_record(found) {
-    return row("wrote", describe(found)) + row("note", "already on record, so nothing was added")
-  }
-
-  draft = operation.phase.sent() else return row("wrote", explain_nothing(operation.phase))
-
-  var text = ""
-  for retry in outcome.retries {
-    if retry.reason is :too_few_confirmations(count) {
-      text += row("sent again", "at {retry.time} ms, as only {count} had confirmed")
+  match operation.phase {
+    :written(draft) => {
+      confirmers = list_confirmers(partners, operation.confirmed)
+      row("wrote", describe(draft.revision)) + row("confirmed", confirmers)
     }
+    :storing(draft) | :unconfirmed(draft) => {
+      confirmers = list_confirmers(partners, operation.confirmed)
+      row("sent", describe(draft.revision))
+        + row("confirmed", "{confirmers} (no quorum, so readers may or may not see it)")
+    }
+    :on_record(found) =>
+      row("wrote", describe(found)) + row("note", "already on record, so nothing was added")
+    else => row("wrote", explain_nothing(operation.phase))
   }
+}
+
+fn list_confirmers(partners: [Partner], confirmed: [Bool]) -> Text {
+  require partners.size == confirmed.size
 
   var confirmers = List<Text>()
-  for at, has_confirmed in operation.confirmed {
+  for at, has_confirmed in confirmed {
     if has_confirmed { confirmers.push(partners[at].name) }
   }
 
-  if operation.phase is :written(_) {
-    text + row("wrote", describe(draft.revision)) + row("confirmed", list(confirmers))
-  } else {
-    text
-      + row("sent", describe(draft.revision))
-      + row("confirmed", "{list(confirmers)} (no quorum, so readers may or may not see it)")
-  }
+  list(confirmers)
 }
 
 fn explain_nothing(phase: Phase) -> Text {
