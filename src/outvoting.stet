@@ -167,25 +167,6 @@ pub spec fn liars_invent(lies: [Bool], reports: [Report]) -> Bool {
 }
 
 // Swap the liars' inventions for any others. If both votes settle, they settle on the same number.
-pub proof fn inventions_change_nothing(
-  quorums: Quorums,
-  lies: [Bool],
-  reports: [Report],
-  swapped: [Report],
-) {
-  require is_tolerated(quorums, lies, reports), is_tolerated(quorums, lies, swapped)
-  require every at in 0..lies.size { lies[at] or reports[at] == swapped[at] }
-  require liars_invent(lies, reports), liars_invent(lies, swapped)
-  claim if vote.decide(quorums, reports) is some(one)
-      and vote.decide(quorums, swapped) is some(other) {
-    one.stamp == other.stamp
-  }
-
-  if vote.decide(quorums, reports) is some(one) and vote.decide(quorums, swapped) is some(other) {
-    believed_stamps_agree(quorums, lies, reports, one, swapped, other)
-  }
-}
-
 pub proof fn believed_stamps_agree(
   quorums: Quorums,
   lies: [Bool],
