@@ -48,10 +48,8 @@ Reads and writes:
   carry its history on, even if that drops the sale that had superseded it.
 - In a vote, the first revision that's shown under a number is plain, and the others are "a rival
   revision", "the 2nd rival" and so on.
-- A write that too few archives confirm in time is shown as "sent". It isn't withdrawn, and may be read.
 - A write that cannot tell the last revision writes nothing.
 - Readers don't write back, so while a write is unfinished, a later read may be older than an earlier one.
-- A client finishes as soon as it can, so an archive that's "not heard" may only have been slower.
 - A late reply to an earlier round still counts, and each archive's last reply to arrive is its vote.
 - A researcher's reads, writes and sales are independent, and may overlap each other.
 
@@ -64,22 +62,20 @@ Sales:
   Nobody replies to a cancellation, and it's sent once.
 - An archive that refused a sale and later agrees is shown as `reserved` alone.
 - A repeat waits for vouchers in what's left of its rounds of reading, but the vote that's shown, and that
-  DECEIVED judges, is the one that first settled. An archive still holds a number for a sale that a `writes`
-  line has superseded, since a slower sale may yet build on it, so it doesn't vouch for that line's revision.
+  DECEIVED judges, is the one that first settled. If a `writes` line superseded a sale under the same
+  number, the archives still hold that number for the sale, which a slower one may yet build on. So they
+  don't vouch for that line's revision, and a repeat of its last two owners writes nothing.
 - Of two sales that send one number, the one that sends later is DECEIVED, even if it began first, or
   either is only shown as "sent". One that was already DECEIVED still counts as having sent its number.
 
 A run:
 - The simulation only delays messages. It loses none, and no researcher crashes.
 - Silent, stale and refusing archives count toward the stated number of liars. Slow ones don't.
-- Lost output gives the exit code 3 even if a client was deceived.
 
 A scenario's text:
 - A space is a tab or one of Unicode's space separators. A comment may have invisible characters after
   its `#`.
 - A line with several faults is refused first for a line break within it, then for an invisible
   character, and then for a remark.
-- A title can't contain `=`, and a written owner, a seller or a buyer can't contain `=` or `>`.
 - A `#` is alone if it's set off by any kind of space or line break. `=` and `>` don't set it off, so
   `Aelst ># 2` has the owner "# 2".
-- Times and counts in a scenario go up to 4,294,967,295.

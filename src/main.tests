@@ -5,6 +5,8 @@ import ./helpers { expect_printed, expect_refused, first_write, five_archives, r
 import ./model { Account, Retry }
 import ./revision { Revision }
 
+const readme: Str = embed "../README.md"
+const first: Str = embed "../examples/first.txt"
 const forger: Str = embed "../examples/forger.txt"
 const overlap: Str = embed "../examples/overlap.txt"
 const busy: Str = embed "../examples/busy.txt"
@@ -13,6 +15,19 @@ const too_many: Str = embed "../examples/too-many.txt"
 // This isn't in helpers.tests, since only this file can see main.
 pub fn with_tool(scene: fn()) {
   scenarios.run(main, autostart: false, files: [("forger", forger), ("busy", busy)], scene)
+}
+
+fn indented(text: Str) -> Text {
+  text.lines().map(line => "{"    {line}".trim_end()}\n").join("")
+}
+
+test "README.md's first scenario runs as it's shown" with scenarios {
+  expect readme.contains("\n\n{indented(first)}\n")
+  with_tool(() => {
+    ran = run_command("", input: first)
+    expect ran.exit_code == 0
+    expect readme.contains(":\n\n{indented(ran.stdout)}\n")
+  })
 }
 
 test "a forger is outvoted, and its number isn't built on" (seed: Int) with scenarios {
