@@ -61,7 +61,7 @@ fn screen(line: Str) -> List<Str>? {
   }
 
   words = content.words().list()
-  if has_remark(words) {
+  if content.has('#') and has_remark(words) {
     fail Problem { message: "a comment needs a line of its own" }
   }
 
